@@ -1,0 +1,100 @@
+// Makes up the clauses of a sentence.
+import random
+import ./lexicon { Adjective, Adverb, Case, Form, Noun, Preposition, Verb }
+import ./sentence { Clause, Link, Phrase }
+
+// No noun is used twice, so that each color has one owner. The main clause needs four of the 24
+// nouns, and each nested clause needs two.
+pub type Nesting = Int where 0 <= it <= 10
+
+// The words that haven't been used yet, in a random order.
+type Author { rng: random.Rng, nouns: List<Noun>, verbs: List<Verb>, adjectives: List<Adjective> }
+
+pub fn make_up(nesting: Nesting, seed: Int) -> List<Clause> {
+  var rng = random.new(seed)
+  nouns = shuffled(edit rng, Noun.all)
+  verbs = shuffled(edit rng, Verb.all)
+  adjectives = shuffled(edit rng, Adjective.all)
+  var author = Author { rng, nouns, verbs, adjectives }
+
+  // Every clause needs somebody alive, so those are cast before they can be used up as objects.
+  subject = author.cast(noun => noun.kind == :person)
+  var actors = List<Noun>()
+  for _ in 0..nesting { actors.push(author.cast(noun => noun.is_alive())) }
+
+  // With little nesting, more circumstances keep the sentence long.
+  var clauses: List<Clause> = [author.main_clause(subject, circumstances: max(2, 4 - nesting))]
+  for actor in actors {
+    phrases = clauses[clauses.size - 1].phrases
+    clauses.push(author.relative_clause(phrases[phrases.size - 1].noun, actor))
+  }
+
+  clauses
+}
+
+fn shuffled<T: Copy>(edit rng: random.Rng, items: [T]) -> List<T> { rng.sample(items, items.size) }
+
+fn Author.cast(edit self, suits: fn(Noun) -> Bool) -> Noun {
+  at = @nouns.find_where(suits) else panic("Nesting leaves enough nouns")
+  @nouns.remove(at)
+}
+
+fn Author.verb(edit self, form: Form) -> Verb {
+  at = @verbs.find_where(verb => verb.form == form) else panic("Nesting leaves enough verbs")
+  @verbs.remove(at)
+}
+
+fn Author.phrase(edit self, link: Link, noun: Noun) -> Phrase {
+  unused = @adjectives.find_where(adjective => adjective.is_for_the_living == noun.is_alive())
+  if unused is some(at) and @rng.chance(0.3) {
+    return Phrase { link, noun, adjective: @adjectives.remove(at) }
+  }
+
+  Phrase { link, noun }
+}
+
+fn Author.phrase_of_anything(edit self, link: Link) -> Phrase {
+  noun = @cast(_ => true)
+  @phrase(link, noun)
+}
+
+fn Author.main_clause(edit self, subject: Noun, circumstances: Size) -> Clause {
+  var phrases: List<Phrase> = [@phrase(:bare(:nominative), subject)]
+  for preposition in @rng.sample(Preposition.all, circumstances).sorted_by(p => Int(p)) {
+    phrases.push(@phrase_of_anything(:after(preposition)))
+  }
+
+  phrases.push(@phrase_of_anything(:bare(:accusative)))
+  adverb = Adverb.all[@rng.below(Adverb.all.size)]
+  Clause { opening: :adverb(adverb), phrases, verb: @verb(:participle) }
+}
+
+fn Author.relative_clause(edit self, head: Noun, actor: Noun) -> Clause {
+  preposition = Preposition.all[@rng.below(Preposition.all.size)]
+  can_give = @verbs.any(verb => verb.form == :giving)
+
+  // Only somebody alive can act, or be given something.
+  if head.is_alive() and can_give and @rng.chance(0.4) {
+    @two_phrases(head, :dative, :bare(:nominative), actor, :bare(:accusative))
+  } else if head.is_alive() and @rng.chance(0.6) {
+    @two_phrases(head, :nominative, :after(preposition), actor, :bare(:accusative))
+  } else {
+    @two_phrases(head, :accusative, :bare(:nominative), actor, :after(preposition))
+  }
+}
+
+// A relative clause in which `head` has the case `part`, and `actor` is in the first phrase.
+fn Author.two_phrases(
+  edit self,
+  head: Noun,
+  part: Case,
+  first: Link,
+  actor: Noun,
+  second: Link,
+) -> Clause {
+  Clause {
+    opening: :pronoun(head, part),
+    phrases: [@phrase(first, actor), @phrase_of_anything(second)],
+    verb: @verb(if part == :dative { :giving } else { :past }),
+  }
+}

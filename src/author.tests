@@ -1,0 +1,40 @@
+import ./teacher
+
+test "the German is correct, at every depth" {
+  nesting = each(0..=10)
+  for seed in 0..150 {
+    text = sentence.german(sentence.words(make_up(nesting, seed)))
+    teacher.mark(text)
+    expect text.count(",") == 2 * nesting
+  }
+}
+
+test "any seed gives the clauses that were asked for, with no noun or verb twice" (
+  nesting: Nesting,
+  seed: Int,
+) {
+  clauses = make_up(nesting, seed)
+  nouns = clauses.flat_map(clause => clause.phrases.map(phrase => phrase.noun))
+  expect clauses.size == nesting + 1
+  expect nouns[0].kind == :person
+  expect Set.of(nouns).size == nouns.size
+  expect Set.of(clauses.map(clause => clause.verb)).size == clauses.size
+}
+
+test "the English goes word for word" (nesting: Nesting, seed: Int) {
+  words = sentence.words(make_up(nesting, seed))
+  expect sentence.english(words).words().count() == sentence.german(words).words().count()
+  for word in words {
+    if word.role is :noun(_) { expect teacher.is_english_for(word.english, word.german) }
+  }
+}
+
+test "the plum cake may meet any fate" {
+  var fates = Set<Verb>()
+  for seed in 0..3000 {
+    [clause] = make_up(0, seed) else panic("there's one clause")
+    if clause.phrases.last()?.noun == :plum_cake { fates.add(clause.verb) }
+  }
+
+  expect fates.size == Verb.all.count(verb => verb.form == :participle)
+}
