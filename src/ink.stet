@@ -1,7 +1,13 @@
 // The pens. Each noun owns a color, and the two pens that draw lines belong to nobody.
+import ./geometry { Line }
 import ./lexicon { Noun }
 
 pub type Ink = paint(Noun) | pencil | black
+
+// One stroke of one pen.
+pub data Mark { ink: Ink, line: Line }
+
+pub fn Ink.marks(self, lines: [Line]) -> List<Mark> { lines.map(line => Mark { ink: self, line }) }
 
 pub type Hue = red | pink | orange | yellow | brown | green | blue | violet
 

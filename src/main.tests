@@ -1,0 +1,35 @@
+// These tests run the real main on a simulated machine.
+import server/scenarios { CommandResult, read_file, run_command }
+
+fn with_tool(scene: fn()) { scenarios.run(main, autostart: false, scene) }
+
+test "a seed gives the same drawing, printed or saved, and its sentence goes to standard error"
+    with scenarios {
+  with_tool(() => {
+    printed = run_command("--seed 7 --nested 0")
+    expect printed.exit_code == 0 and printed.stdout.starts_with("<svg ")
+    expect printed.stderr.lines().size == 3 and printed.stderr.ends_with(".\n(seed 7)\n")
+    expect run_command("-s 7 -n 0 -o verb.svg") == CommandResult { stderr: printed.stderr }
+    expect read_file("verb.svg") == printed.stdout
+    expect run_command("-s 8 -n 0").stdout != printed.stdout
+  })
+}
+
+test "a random seed is reported, so that the drawing can be made again" with scenarios {
+  with_tool(() => {
+    first = run_command("-n 0")
+    seed = first.stderr.lines()[2].trim_prefix("(seed ").trim_suffix(")")
+    expect run_command("-n 0 -s {seed}") == first
+  })
+}
+
+test "each way to fail" with scenarios {
+  with_tool(() => {
+    refusal = "wait-for-the-verb: --nested must be 0 to 10 (see --help)\n"
+    expect run_command(each("-n 11", "-n -1")) == CommandResult { exit_code: 2, stderr: refusal }
+    expect run_command("-n 0 -o nowhere/verb.svg") == CommandResult {
+      exit_code: 1,
+      stderr: "wait-for-the-verb: \"nowhere/verb.svg\": no such file or folder\n",
+    }
+  })
+}

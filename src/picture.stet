@@ -1,0 +1,49 @@
+// Puts the whole drawing together, and onto a sheet of paper.
+import math { tau }
+import random
+import ./author
+import ./geometry { Point, point }
+import ./ink { Mark }
+import ./plot { Paper, Plot }
+import ./scenery
+import ./sentence { Word }
+import ./street { Street }
+
+pub data Picture { words: List<Word>, town: Street, marks: List<Mark>, bend: F64 }
+
+pub fn compose(nesting: author.Nesting, seed: Int) -> Picture {
+  words = sentence.words(author.make_up(nesting, seed))
+  var rng = random.stream(seed, 1)
+  town = street.lay_out(words, street.Finish { width: 60, height: 40 })
+  marks = scenery.draw(town, "seed {seed}, nested {nesting}", edit rng)
+  Picture { words, town, marks, bend: rng.float() * tau }
+}
+
+// The pens are as wide on any paper, so a drawing that's shrunk any further would clog up.
+const least_scale = 0.8
+
+pub fn Picture.plot(self) -> Plot {
+  paper = Paper.all.first_where(paper => paper.width >= @town.width * least_scale) else {
+    panic("the longest sentence fits the largest paper")
+  }
+
+  scale = paper.width / @town.width
+  var sheet = Plot(paper)
+  for mark in @marks {
+    sheet.draw(mark.ink, geometry.subdivided(mark.line, 1.5).map(at => bent(at, @bend) * scale))
+  }
+
+  sheet
+}
+
+// Gives the street its hills and the hand its tremor. It moves the whole page at once, so lines
+// that meet still meet, and what's above a word stays above it.
+fn bent(at: Point, phase: F64) -> Point {
+  hills = 3.6 * (at.x / 41 + at.y / 83 + phase).sin()
+  tremor = point((at.y / 1.9 + at.x / 5.3).sin(), (at.x / 2.3 - at.y / 4.7).sin()) * 0.11
+  at + point(0, hills) + tremor
+}
+
+pub fn Picture.svg(self) -> Text {
+  @plot().svg(scenery.title, "{sentence.german(@words)} {sentence.english(@words)}")
+}

@@ -1,0 +1,92 @@
+// What's there before anybody runs: the title, the road and the words.
+import random
+import ./alphabet { Style }
+import ./geometry { Line, Point, point }
+import ./ink { Ink, Mark }
+import ./street { Street, lane_half_width, road_depth }
+
+pub const title = "Wait for the Verb"
+
+pub fn draw(town: Street, signature: Str, edit rng: random.Rng) -> List<Mark> {
+  heading = Style { scale: 0.42, slant: 0.2 }
+  small = Style { scale: 0.19, slant: 0.2 }
+  signed_at = point(town.right() - small.width(signature) / 2, town.height - 15)
+  Ink.black.marks(heading.write(title, point(town.width / 2, 20), edit rng))
+    + Ink.pencil.marks(small.write(signature, signed_at, edit rng))
+    + road(town)
+    + lettering(town, edit rng)
+}
+
+fn lettering(town: Street, edit rng: random.Rng) -> List<Mark> {
+  var marks = List<Mark>()
+  for place in town.places {
+    ground = town.ground_at(place)
+    german_at = ground + point(0, street.german_baseline)
+    english_at = ground + point(0, street.english_baseline)
+    marks += Ink.black.marks(
+      street.german_style.write(place.word.marked_german(), german_at, edit rng)
+    )
+    marks += Ink.pencil.marks(
+      street.english_style.write(place.word.marked_english(), english_at, edit rng)
+    )
+  }
+
+  marks
+}
+
+// A point in the middle of the road, and how far it is to either curb.
+type Station { at: Point, half_width: F64 }
+
+fn stations(town: Street) -> List<Station> {
+  wide = road_depth / 2
+  var all: List<Station> = [Station { at: point(18, town.rows[0].ground + wide), half_width: wide }]
+  for row in 1..town.rows.size {
+    all += tapered(town.right_bend(row - 1), wide, lane_half_width)
+    all += tapered(town.left_bend(row), lane_half_width, wide)
+  }
+
+  all + [Station { at: town.end() + point(14, wide), half_width: wide }]
+}
+
+fn tapered(bend: Line, from: F64, to: F64) -> List<Station> {
+  List.filled_by(bend.size, index => Station {
+    at: bend[index],
+    half_width: geometry.mix(from, to, F64(index) / F64(bend.size - 1)),
+  })
+}
+
+fn road(town: Street) -> List<Mark> {
+  middle = stations(town)
+  var left_curb = Line(), right_curb = Line()
+  for index, station in middle {
+    before = middle[max(index - 1, 0)].at
+    after = middle[min(index + 1, middle.size - 1)].at
+    across = ((station.at - before).unit() + (after - station.at).unit()).unit().sideways()
+    left_curb.push(station.at - across * station.half_width)
+    right_curb.push(station.at + across * station.half_width)
+  }
+
+  // The curb goes down one side, around the dead end and back up the other.
+  end = middle[middle.size - 1]
+  dead_end = geometry.ellipse(end.at, end.half_width, end.half_width).filter(at => at.x > end.at.x)
+  var marks = Ink.black.marks([left_curb + dead_end.sorted_by(at => at.y) + right_curb.reversed()])
+  for row in 1..town.rows.size {
+    way_back = geometry.subdivided(town.right_bend(row - 1) + town.left_bend(row), 1)
+    marks += Ink.pencil.marks(center_line(way_back))
+  }
+
+  marks
+}
+
+// The broken line down the middle of a stretch of road that has no words.
+fn center_line(way: Line) -> List<Line> {
+  var dashes = List<Line>(), next_start = 4.0, walked = 0.0
+  for at in 1..way.size {
+    walked += way[at - 1].distance(way[at])
+    if walked < next_start { continue }
+    dashes.push([way[at], way[at] + (way[at] - way[at - 1]).unit() * 3.5])
+    next_start += 10
+  }
+
+  dashes
+}
