@@ -60,6 +60,10 @@ pub fn Bounds.center(self) -> Point { point(@left + @right, @top + @bottom) / 2 
 
 pub fn Bounds.has(self, at: Point) -> Bool { @left <= at.x <= @right and @top <= at.y <= @bottom }
 
+pub fn Bounds.overlaps(self, other: Bounds) -> Bool {
+  @left <= other.right and other.left <= @right and @top <= other.bottom and other.top <= @bottom
+}
+
 // How many steps of at most `step` cover `length`. It's at least one.
 pub fn steps(length: F64, step: F64) -> Int {
   max(1, (length / step).ceil().to_int() else panic("lengths are finite"))
@@ -150,4 +154,11 @@ pub fn distance_to_segment(at: Point, from: Point, to: Point) -> F64 {
   along = (to - from).unit()
   reach = (at - from).x * along.x + (at - from).y * along.y
   at.distance(from + along * reach.clamp(0, from.distance(to)))
+}
+
+// The direction that points to the right of a line at one of its points.
+pub fn across(line: Line, index: Size) -> Point {
+  before = line[max(index - 1, 0)]
+  after = line[min(index + 1, line.size - 1)]
+  ((line[index] - before).unit() + (after - line[index]).unit()).unit().sideways()
 }

@@ -30,6 +30,7 @@ pub fn Picture.plot(self) -> Plot {
   scale = paper.width / @town.width
   var sheet = Plot(paper)
   for mark in @marks {
+    // allow(slow-guard): every point is checked against the paper on purpose.
     sheet.draw(mark.ink, geometry.subdivided(mark.line, 1.5).map(at => bent(at, @bend) * scale))
   }
 

@@ -57,11 +57,10 @@ fn tapered(bend: Line, from: F64, to: F64) -> List<Station> {
 
 fn road(town: Street) -> List<Mark> {
   middle = stations(town)
+  way = middle.map(station => station.at)
   var left_curb = Line(), right_curb = Line()
   for index, station in middle {
-    before = middle[max(index - 1, 0)].at
-    after = middle[min(index + 1, middle.size - 1)].at
-    across = ((station.at - before).unit() + (after - station.at).unit()).unit().sideways()
+    across = geometry.across(way, index)
     left_curb.push(station.at - across * station.half_width)
     right_curb.push(station.at + across * station.half_width)
   }
