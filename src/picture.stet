@@ -8,6 +8,7 @@ import ./plot { Paper, Plot }
 import ./scenery
 import ./sentence { Word }
 import ./street { Street }
+import ./victim
 
 pub data Picture { words: List<Word>, town: Street, marks: List<Mark>, bend: F64 }
 
@@ -15,7 +16,9 @@ pub fn compose(nesting: author.Nesting, seed: Int) -> Picture {
   words = sentence.words(author.make_up(nesting, seed))
   var rng = random.stream(seed, 1)
   town = street.lay_out(words, street.Finish { width: 60, height: 40 })
-  marks = scenery.draw(town, "seed {seed}, nested {nesting}", edit rng)
+  var marks = scenery.draw(town, "seed {seed}, nested {nesting}", edit rng)
+  victims = victim.line_up(town, edit rng)
+  for each_victim in victims { marks += each_victim.draw(edit rng) }
   Picture { words, town, marks, bend: rng.float() * tau }
 }
 

@@ -1,0 +1,84 @@
+// A noun as it stands on the street, freshly painted.
+import random
+import ./art/living
+import ./art/things
+import ./dice
+import ./geometry { Line, Point, Pose, point }
+import ./ink { Ink, Mark }
+import ./lexicon { Noun }
+import ./sketch { Sketch }
+import ./street { Street }
+
+table drawing_of(noun: Noun) -> Str {
+  :aunt         => living.aunt
+  :cook         => living.cook
+  :king         => living.king
+  :witch        => living.witch
+  :sailor       => living.sailor
+  :goose        => living.goose
+  :dachshund    => living.dachshund
+  :pig          => living.pig
+  :snail        => living.snail
+  :elephant     => living.elephant
+  :frog         => living.frog
+  :owl          => living.owl
+  :ladder       => things.ladder
+  :plum_cake    => things.plum_cake
+  :umbrella     => things.umbrella
+  :piano        => things.piano
+  :cactus       => things.cactus
+  :cuckoo_clock => things.cuckoo_clock
+  :watering_can => things.watering_can
+  :pretzel      => things.pretzel
+  :sofa         => things.sofa
+  :bicycle      => things.bicycle
+  :boot         => things.boot
+  :bathtub      => things.bathtub
+}
+
+// `place` is the position of its word in the sentence.
+pub data Victim { noun: Noun, place: Size, row: Size, foot: Point, parts: Sketch }
+
+pub fn line_up(town: Street, edit rng: random.Rng) -> List<Victim> {
+  var victims = List<Victim>()
+  for index, place in town.places {
+    :noun(noun) = place.word.role else continue
+
+    // It's still rocking from the blow.
+    foot = town.ground_at(place)
+    pose = Pose { at: foot - point(0, 0.6), angle: dice.between(edit rng, -0.02, 0.09) }
+    parts = sketch.posed(sketch.read(drawing_of(noun)), pose)
+    victims.push(Victim { noun, place: index, row: place.row, foot, parts })
+  }
+
+  victims
+}
+
+pub fn Victim.draw(self, edit rng: random.Rng) -> List<Mark> {
+  paint = Ink.paint(@noun)
+  var marks = paint.marks(puddle(@foot, edit rng))
+  sketch.draw(edit marks, @parts, paint, edit rng)
+  marks
+}
+
+// The paint has run down, and is dripping off the curb.
+fn puddle(foot: Point, edit rng: random.Rng) -> List<Line> {
+  var strokes = List<Line>()
+  for _ in 0..3 {
+    y = dice.within(edit rng, 0.4)
+    strokes.push([
+      foot + point(dice.between(edit rng, -14, -5), y),
+      foot + point(dice.between(edit rng, 5, 14), y),
+    ])
+    drip = foot + point(dice.within(edit rng, 10), 0)
+    strokes.push([drip, drip + point(0, dice.between(edit rng, 1, 2.6))])
+  }
+
+  strokes
+}
+
+test "every figure stands on the ground, and fits its room" {
+  box = sketch.bounds(sketch.read(drawing_of(each(Noun.all))))
+  expect box.bottom.is_near(0, 0.7) and -44 < box.top < -25
+  expect -19 < box.left and box.right < 19
+}
