@@ -1,5 +1,6 @@
 // Makes up the clauses of a sentence.
 import random
+import ./ink
 import ./lexicon { Adjective, Adverb, Case, Form, Noun, Preposition, Verb }
 import ./sentence { Clause, Link, Phrase }
 
@@ -8,7 +9,13 @@ import ./sentence { Clause, Link, Phrase }
 pub type Nesting = Int where 0 <= it <= 10
 
 // The words that haven't been used yet, in a random order.
-type Author { rng: random.Rng, nouns: List<Noun>, verbs: List<Verb>, adjectives: List<Adjective> }
+type Author {
+  rng: random.Rng,
+  nouns: List<Noun>,
+  verbs: List<Verb>,
+  adjectives: List<Adjective>,
+  hues: List<ink.Hue> = [],  // those of the nouns that are in the sentence
+}
 
 pub fn make_up(nesting: Nesting, seed: Int) -> List<Clause> {
   var rng = random.new(seed)
@@ -34,9 +41,16 @@ pub fn make_up(nesting: Nesting, seed: Int) -> List<Clause> {
 
 fn shuffled<T: Copy>(edit rng: random.Rng, items: [T]) -> List<T> { rng.sample(items, items.size) }
 
+// Prefers a hue that hasn't been used much, so that the smears can be told apart.
 fn Author.cast(edit self, suits: fn(Noun) -> Bool) -> Noun {
-  at = @nouns.find_where(suits) else panic("Nesting leaves enough nouns")
-  @nouns.remove(at)
+  chosen = @nouns.filter(suits)
+      .min_by(noun => @hues.count(hue => hue == ink.color_of(noun).hue)) else {
+    panic("Nesting leaves enough nouns")
+  }
+
+  @nouns.retain(noun => noun != chosen)
+  @hues.push(ink.color_of(chosen).hue)
+  chosen
 }
 
 fn Author.verb(edit self, form: Form) -> Verb {

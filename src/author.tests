@@ -38,3 +38,8 @@ test "the plum cake may meet any fate" {
 
   expect fates.size == Verb.all.count(verb => verb.form == :participle)
 }
+
+test "a sentence of up to eight nouns has no two of one hue" (seed: Int) {
+  nouns = make_up(each(0..=2), seed).flat_map(clause => clause.phrases.map(phrase => phrase.noun))
+  expect Set.of(nouns.map(noun => ink.color_of(noun).hue)).size == nouns.size
+}
