@@ -3,22 +3,31 @@ import math { tau }
 import random
 import ./author
 import ./geometry { Point, point }
+import ./heap
 import ./ink { Mark }
 import ./plot { Paper, Plot }
 import ./scenery
 import ./sentence { Word }
+import ./sketch
 import ./street { Street }
 import ./victim
 
 pub data Picture { words: List<Word>, town: Street, marks: List<Mark>, bend: F64 }
 
 pub fn compose(nesting: author.Nesting, seed: Int) -> Picture {
-  words = sentence.words(author.make_up(nesting, seed))
+  clauses = author.make_up(nesting, seed)
+  words = sentence.words(clauses)
   var rng = random.stream(seed, 1)
-  town = street.lay_out(words, street.Finish { width: 60, height: 40 })
-  var marks = scenery.draw(town, "seed {seed}, nested {nesting}", edit rng)
+  unplaced = heap.pile(clauses.reversed().map(clause => clause.verb), edit rng)
+  town = street.lay_out(words, unplaced.room())
+  pile = unplaced.placed(town)
   victims = victim.line_up(town, edit rng)
+
+  var marks = List<Mark>()
   for each_victim in victims { marks += each_victim.draw(edit rng) }
+  sketch.draw(edit marks, heap.period(town), :black, edit rng)
+  pile.draw(edit marks, edit rng)
+  marks += scenery.draw(town, "seed {seed}, nested {nesting}", edit rng)
   Picture { words, town, marks, bend: rng.float() * tau }
 }
 
