@@ -1,18 +1,28 @@
 // Puts the whole drawing together, and onto a sheet of paper.
 import math { tau }
 import random
+import ./art/verbs
 import ./author
-import ./geometry { Point, point }
-import ./heap
-import ./ink { Mark }
+import ./dash { Dash }
+import ./geometry { Point, Pose, point }
+import ./heap { Heap }
+import ./ink { Ink, Mark }
 import ./plot { Paper, Plot }
 import ./scenery
 import ./sentence { Word }
 import ./sketch
 import ./street { Street }
-import ./victim
+import ./victim { Victim }
 
-pub data Picture { words: List<Word>, town: Street, marks: List<Mark>, bend: F64 }
+// What happens where. The dashes are in the order of the heap's arrivals.
+pub data Picture {
+  seed: Int,
+  words: List<Word>,
+  town: Street,
+  victims: List<Victim>,
+  pile: Heap,
+  dashes: List<Dash>,
+}
 
 pub fn compose(nesting: author.Nesting, seed: Int) -> Picture {
   clauses = author.make_up(nesting, seed)
@@ -23,12 +33,31 @@ pub fn compose(nesting: author.Nesting, seed: Int) -> Picture {
   pile = unplaced.placed(town)
   victims = victim.line_up(town, edit rng)
 
+  // The last verb to set out is the first to land.
+  var dashes = List<Dash>()
+  for index, place in reverse town.places {
+    if place.word.role != :bed { continue }
+    in_the_way = victims.filter(each_victim => each_victim.place > index)
+    dashes.push(dash.run(town, place, in_the_way, pile.arrivals[dashes.size].landing, edit rng))
+  }
+
+  Picture { seed, words, town, victims, pile, dashes }
+}
+
+// From back to front. The routes come after everything solid, which would otherwise break them.
+fn Picture.marks(self, edit rng: random.Rng) -> List<Mark> {
   var marks = List<Mark>()
-  for each_victim in victims { marks += each_victim.draw(edit rng) }
-  sketch.draw(edit marks, heap.period(town), :black, edit rng)
-  pile.draw(edit marks, edit rng)
-  marks += scenery.draw(town, "seed {seed}, nested {nesting}", edit rng)
-  Picture { words, town, marks, bend: rng.float() * tau }
+  for place in @town.places {
+    if place.word.role != :bed { continue }
+    bed = sketch.posed(sketch.read(verbs.bed), Pose { at: @town.ground_at(place) })
+    sketch.draw(edit marks, bed, :black, edit rng)
+  }
+
+  for each_victim in @victims { marks += each_victim.draw(edit rng) }
+  sketch.draw(edit marks, heap.period(@town), :black, edit rng)
+  @pile.draw(edit marks, edit rng)
+  marks += scenery.draw(@town, "seed {@seed}, nested {@dashes.size - 1}", edit rng)
+  marks + Ink.pencil.marks(@dashes.map(each_dash => each_dash.route))
 }
 
 // The pens are as wide on any paper, so a drawing that's shrunk any further would clog up.
@@ -40,10 +69,11 @@ pub fn Picture.plot(self) -> Plot {
   }
 
   scale = paper.width / @town.width
-  var sheet = Plot(paper)
-  for mark in @marks {
+  var sheet = Plot(paper), rng = random.stream(@seed, 2)
+  phase = rng.float() * tau
+  for mark in @marks(edit rng) {
     // allow(slow-guard): every point is checked against the paper on purpose.
-    sheet.draw(mark.ink, geometry.subdivided(mark.line, 1.5).map(at => bent(at, @bend) * scale))
+    sheet.draw(mark.ink, geometry.subdivided(mark.line, 1.5).map(at => bent(at, phase) * scale))
   }
 
   sheet

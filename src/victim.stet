@@ -54,6 +54,14 @@ pub fn line_up(town: Street, edit rng: random.Rng) -> List<Victim> {
   victims
 }
 
+// A random point of its paint, well clear of the ground.
+pub fn Victim.wet_spot(self, edit rng: random.Rng) -> Point {
+  loop {
+    spot = @foot + point(dice.within(edit rng, 11), -dice.between(edit rng, 9, 32))
+    if sketch.is_wet_at(@parts, spot) { return spot }
+  }
+}
+
 pub fn Victim.draw(self, edit rng: random.Rng) -> List<Mark> {
   paint = Ink.paint(@noun)
   var marks = paint.marks(puddle(@foot, edit rng))
@@ -81,4 +89,18 @@ test "every figure stands on the ground, and fits its room" {
   box = sketch.bounds(sketch.read(drawing_of(each(Noun.all))))
   expect box.bottom.is_near(0, 0.7) and -44 < box.top < -25
   expect -19 < box.left and box.right < 19
+}
+
+test "every figure has paint to be hit in" {
+  var rng = random.new(1)
+  noun = each(Noun.all)
+  figure = Victim {
+    noun,
+    place: 0,
+    row: 0,
+    foot: point(0, 0),
+    parts: sketch.read(drawing_of(noun)),
+  }
+
+  expect sketch.is_wet_at(figure.parts, figure.wet_spot(edit rng))
 }

@@ -40,3 +40,14 @@ pub const period = """
   white 9,29 18,28.4 17.6,22.4 8.6,23 z  # the checkered flag
   dark 9,29 12,28.8 11.8,25.8 8.8,26 z; 15,28.6 18,28.4 17.8,25.4 14.8,25.6 z; 11.8,25.8 14.8,25.6 14.6,22.6 11.6,22.8 z
   """
+
+// The blanket is still in the air, and the alarm clock still ringing.
+pub const bed = """
+  white 1.5 -12,0.7 -12,15; 11,0.7 11,9.6  # posts
+  white -11.2,3.4 10.2,3.4 10.2,7 -11.2,7 z
+  white ~ -11,7! -10.6,10.6! -7.4,9.8 -4,10.8! -3.6,7! z  # pillow
+  white ~ 10,7! 5,9 3.6,14 6,20! 9,18.4 13.6,19.6! 10.4,14 z  # blanket
+  line ~ 4,11.6 7,12 10,11; ~ 4,16 7.6,15.4 11,15.8; ~ 7.6,8 7,14 9,18.4
+  white o -14.2,22 1.3,1.1; o -9.4,22.4 1.3,1.1; o -11.7,19 3.1,3.1  # alarm clock
+  line -13.2,20 -11.7,19 -11.2,21.2; -15.6,24 -16.6,25.6; -12,24.2 -12,26.4; -8,24.4 -6.8,26
+  """

@@ -1,0 +1,107 @@
+// A verb's dash: one line from its bed, through every noun that's in its way, to the heap.
+import random
+import ./dice
+import ./geometry { Knot, Line, Point, point }
+import ./lexicon { Noun }
+import ./pratfall { Pratfall, corner, looped, step }
+import ./street { Place, Street }
+import ./victim { Victim }
+
+// `at` is the point of the route at which the noun is hit.
+pub data Hit { noun: Noun, at: Size }
+
+pub data Knock { pratfall: Pratfall, at: Point }
+
+pub data Dash { route: Line, hits: List<Hit>, knocks: List<Knock> }
+
+type Runner { dash: Dash, row: Size, pratfalls: List<Pratfall> = [] }
+
+const mattress = Point { x: -1, y: -7 }
+
+pub fn run(
+  town: Street,
+  bed: Place,
+  victims: [Victim],
+  landing: Point,
+  edit rng: random.Rng,
+) -> Dash {
+  dash = Dash { route: [town.ground_at(bed) + mattress], hits: [], knocks: [] }
+  var runner = Runner { dash, row: bed.row }
+  for each_victim in victims {
+    runner.go_to(town, each_victim.row, each_victim.wet_spot(edit rng), edit rng)
+    runner.dash.hits.push(Hit { noun: each_victim.noun, at: runner.dash.route.size - 1 })
+  }
+
+  runner.go_to(town, town.rows.size - 1, landing, edit rng)
+  runner.dash
+}
+
+fn Runner.here(self) -> Point { @dash.route[@dash.route.size - 1] }
+
+fn Runner.follow(edit self, line: Line) {
+  require line.first() == @here()
+
+  @dash.route.extend(line[1..])
+}
+
+fn Runner.go_to(edit self, town: Street, row: Size, goal: Point, edit rng: random.Rng) {
+  while @row < row {
+    @follow(way_down(town, @row, @here(), edit rng))
+    @row += 1
+  }
+
+  next = @next_pratfall(edit rng)
+  leg = pratfall.leg(next, @here(), goal, town.rows[row], edit rng)
+  @follow(leg.line)
+  for at in leg.knocks { @dash.knocks.push(Knock { pratfall: next, at }) }
+}
+
+// A verb leaps out of bed, and then has each pratfall in a random order before it repeats any.
+fn Runner.next_pratfall(edit self, edit rng: random.Rng) -> Pratfall {
+  if @dash.route.size == 1 { return :somersault }
+  if @pratfalls.is_empty() {
+    @pratfalls = rng.sample(Pratfall.all + [Pratfall.somersault], 5)
+  }
+
+  @pratfalls.pop() else panic("they were just dealt")
+}
+
+// Swings around the end of a row, loops back along the lane, and comes down into the next row.
+fn way_down(town: Street, row: Size, from: Point, edit rng: random.Rng) -> Line {
+  ground = town.rows[row].ground
+  next = town.rows[row + 1]
+  lane_start = point(town.right(), next.ceiling + dice.within(edit rng, 2))
+  bend = [
+    corner(from),
+    Knot { at: point(town.right() + 7, ground - dice.between(edit rng, 10, 34)) },
+    Knot { at: point(town.right() + dice.between(edit rng, 15, 21), ground + 12) },
+    Knot { at: point(town.right() + dice.between(edit rng, 12, 16), ground + 31) },
+  ]
+
+  var lane: List<Knot> = [Knot { at: lane_start }]
+  swerves = geometry.steps(town.right() - town.left(), 38)
+  for swerve in 1..=swerves {
+    x = geometry.mix(town.right(), town.left(), F64(swerve) / F64(swerves))
+    lane.push(Knot { at: point(x, next.ceiling + dice.between(edit rng, -6.5, 4.5)) })
+  }
+
+  sky = next.ground - next.ceiling
+  descent = [
+    Knot { at: point(town.left() - dice.between(edit rng, 15, 21), next.ceiling + sky * 0.25) },
+    Knot { at: point(town.left() - dice.between(edit rng, 20, 26), next.ceiling + sky * 0.65) },
+    corner(
+      point(town.left() - dice.between(edit rng, 8, 14), next.ground - dice.between(edit rng, 0, 6))
+    ),
+  ]
+
+  // Going left, a loop hangs below the lane, where it's clear of the words.
+  var line = geometry.curve(bend + lane + descent, step)
+  for swerve in 1..swerves {
+    if not rng.chance(0.55) { continue }
+    spot = lane[swerve].at + point(dice.within(edit rng, 8), 0)
+    nearest = line.find_min_by(at => at.distance(spot)) else panic("a curve has points")
+    line = looped(line, F64(nearest) / F64(line.size - 1), dice.between(edit rng, 3, 6))
+  }
+
+  line
+}

@@ -1,0 +1,69 @@
+import ./geometry { Bounds }
+
+// The space that each word and its translation take up.
+fn writing(town: Street) -> List<Bounds> {
+  town.places.map(place => {
+    ground = town.ground_at(place)
+    half = max(
+      street.german_style.width(place.word.marked_german()),
+      street.english_style.width(place.word.marked_english()),
+    ) / 2
+    Bounds {
+      left: ground.x - half,
+      top: ground.y + 3.5,
+      right: ground.x + half,
+      bottom: ground.y + 22,
+    }
+  })
+}
+
+test "each verb runs from its own bed, through every noun of its clause, to its place in the heap" (
+  nesting: author.Nesting,
+  seed: Int,
+) {
+  drawing = compose(nesting, seed)
+  clauses = author.make_up(nesting, seed)
+  beds = drawing.town.places.filter(place => place.word.role == :bed)
+  expect drawing.dashes.size == clauses.size
+  for depth, clause in clauses {
+    run = drawing.dashes[nesting - depth]
+    arrival = drawing.pile.arrivals[nesting - depth]
+    expect arrival.verb == clause.verb
+    expect run.route[0].distance(drawing.town.ground_at(beds[depth])) < 8
+    expect run.route.last() == arrival.landing
+    expect every at in 1..run.route.size { run.route[at - 1].distance(run.route[at]) < 2.5 }
+
+    nouns = clauses[depth..].flat_map(inner => inner.phrases.map(phrase => phrase.noun))
+    expect run.hits.map(hit => hit.noun) == nouns
+    expect run.hits.map(hit => hit.at).is_sorted()
+    for hit in run.hits {
+      [owner] = drawing.victims.filter(figure => figure.noun == hit.noun) else panic("one owner")
+      expect sketch.is_wet_at(owner.parts, run.route[hit.at])
+    }
+  }
+}
+
+test "each noun stands above its word, and the heap is just ahead of the period" (
+  nesting: author.Nesting,
+  seed: Int,
+) {
+  drawing = compose(nesting, seed)
+  for figure in drawing.victims {
+    place = drawing.town.places[figure.place]
+    box = sketch.bounds(figure.parts)
+    expect place.word.role == :noun(figure.noun)
+    expect box.center().x.is_near(place.x, 6)
+    expect box.bottom.is_near(drawing.town.ground_at(place).y, 2)
+    expect not box.overlaps(drawing.pile.bounds())
+  }
+
+  expect 0 < sketch.bounds(heap.period(drawing.town)).left - drawing.pile.bounds().right < 3
+}
+
+test "no verb runs over the words" (nesting: author.Nesting, seed: Int) {
+  drawing = compose(nesting, seed)
+  words = writing(drawing.town)
+  for run in drawing.dashes {
+    expect run.route.first_where(at => words.any(box => box.has(at))) == none
+  }
+}
