@@ -97,7 +97,7 @@ fn read_glyphs() -> Map<Char, Glyph> {
     base = umlaut_base(letter)
     strokes = strokes_of(base else letter) else continue
     lines = notation.lines(if base is none { strokes } else { "{strokes}; {umlaut_dots}" })
-    all[letter] = Glyph { lines, width: geometry.bounds(lines).right }
+    all[letter] = Glyph { lines, width: geometry.bounds(lines.flat_map(line => line)).right }
   }
 
   all
@@ -143,7 +143,7 @@ test "writing fills the width that was measured for it" (seed: Int) {
   var rng = random.new(seed)
   style = Style { scale: 0.5 }
   text = "Zwölf Boxkämpfer jagen Viktor quer über den großen Sylter Deich, 1234567890-mal."
-  box = geometry.bounds(style.write(text, point(100, 50), edit rng))
+  box = geometry.bounds(style.write(text, point(100, 50), edit rng).flat_map(line => line))
   expect box.width().is_near(style.width(text), 1)
   expect box.center().x.is_near(100, 0.5)
   expect 41 < box.top < 43 and 52 < box.bottom < 53.2

@@ -1,7 +1,7 @@
 // A verb's dash: one line from its bed, through every noun that's in its way, to the heap.
 import random
 import ./dice
-import ./geometry { Knot, Line, Point, point }
+import ./geometry { Knot, Line, Point, mix, point }
 import ./lexicon { Noun }
 import ./pratfall { Pratfall, corner, looped, step }
 import ./street { Place, Street }
@@ -14,19 +14,21 @@ pub data Knock { pratfall: Pratfall, at: Point }
 
 pub data Dash { route: Line, hits: List<Hit>, knocks: List<Knock> }
 
-type Runner { dash: Dash, row: Size, pratfalls: List<Pratfall> = [] }
+type Runner { dash: Dash, row: Size, track: F64, pratfalls: List<Pratfall> = [] }
 
 const mattress = Point { x: -1, y: -7 }
 
+// `track` is from 0 to 1, and keeps the verbs apart where they all take the same way down.
 pub fn run(
   town: Street,
   bed: Place,
   victims: [Victim],
   landing: Point,
+  track: F64,
   edit rng: random.Rng,
 ) -> Dash {
   dash = Dash { route: [town.ground_at(bed) + mattress], hits: [], knocks: [] }
-  var runner = Runner { dash, row: bed.row }
+  var runner = Runner { dash, row: bed.row, track }
   for each_victim in victims {
     runner.go_to(town, each_victim.row, each_victim.wet_spot(edit rng), edit rng)
     runner.dash.hits.push(Hit { noun: each_victim.noun, at: runner.dash.route.size - 1 })
@@ -46,7 +48,7 @@ fn Runner.follow(edit self, line: Line) {
 
 fn Runner.go_to(edit self, town: Street, row: Size, goal: Point, edit rng: random.Rng) {
   while @row < row {
-    @follow(way_down(town, @row, @here(), edit rng))
+    @follow(way_down(town, @row, @here(), @track, edit rng))
     @row += 1
   }
 
@@ -67,31 +69,28 @@ fn Runner.next_pratfall(edit self, edit rng: random.Rng) -> Pratfall {
 }
 
 // Swings around the end of a row, loops back along the lane, and comes down into the next row.
-fn way_down(town: Street, row: Size, from: Point, edit rng: random.Rng) -> Line {
+fn way_down(town: Street, row: Size, from: Point, track: F64, edit rng: random.Rng) -> Line {
   ground = town.rows[row].ground
   next = town.rows[row + 1]
-  lane_start = point(town.right(), next.ceiling + dice.within(edit rng, 2))
   bend = [
     corner(from),
-    Knot { at: point(town.right() + 7, ground - dice.between(edit rng, 10, 34)) },
-    Knot { at: point(town.right() + dice.between(edit rng, 15, 21), ground + 12) },
-    Knot { at: point(town.right() + dice.between(edit rng, 12, 16), ground + 31) },
+    near(town.right() + 7, ground - mix(40, 10, track), edit rng),
+    near(town.right() + mix(21, 10, track), ground + 12, edit rng),
+    near(town.right() + mix(16, 8, track), ground + mix(36, 27, track), edit rng),
   ]
 
-  var lane: List<Knot> = [Knot { at: lane_start }]
+  var lane = List<Knot>()
   swerves = geometry.steps(town.right() - town.left(), 38)
-  for swerve in 1..=swerves {
-    x = geometry.mix(town.right(), town.left(), F64(swerve) / F64(swerves))
-    lane.push(Knot { at: point(x, next.ceiling + dice.between(edit rng, -6.5, 4.5)) })
+  for swerve in 0..=swerves {
+    x = mix(town.right() - 8, town.left(), F64(swerve) / F64(swerves))
+    lane.push(Knot { at: point(x, next.ceiling + mix(7, -5, track) + dice.within(edit rng, 3.5)) })
   }
 
   sky = next.ground - next.ceiling
   descent = [
-    Knot { at: point(town.left() - dice.between(edit rng, 15, 21), next.ceiling + sky * 0.25) },
-    Knot { at: point(town.left() - dice.between(edit rng, 20, 26), next.ceiling + sky * 0.65) },
-    corner(
-      point(town.left() - dice.between(edit rng, 8, 14), next.ground - dice.between(edit rng, 0, 6))
-    ),
+    near(town.left() - mix(9, 24, track), next.ceiling + sky * 0.28, edit rng),
+    near(town.left() - mix(14, 29, track), next.ceiling + sky * 0.62, edit rng),
+    corner(point(town.left() - mix(6, 17, track), next.ground - dice.between(edit rng, 1, 9))),
   ]
 
   // Going left, a loop hangs below the lane, where it's clear of the words.
@@ -104,4 +103,8 @@ fn way_down(town: Street, row: Size, from: Point, edit rng: random.Rng) -> Line 
   }
 
   line
+}
+
+fn near(x: F64, y: F64, edit rng: random.Rng) -> Knot {
+  Knot { at: point(x, y) + dice.nudge(edit rng, 1.5) }
 }

@@ -37,17 +37,15 @@ pub fn Pose.lines(self, lines: [Line]) -> List<Line> { lines.map(line => @line(l
 
 pub data Bounds { left: F64, top: F64, right: F64, bottom: F64 }
 
-pub fn bounds(lines: [Line]) -> Bounds {
+pub fn bounds(points: [Point]) -> Bounds {
   far = F64.infinity()
   var box = Bounds { left: far, top: far, right: -far, bottom: -far }
-  for line in lines {
-    for at in line {
-      box = Bounds {
-        left: min(box.left, at.x),
-        top: min(box.top, at.y),
-        right: max(box.right, at.x),
-        bottom: max(box.bottom, at.y),
-      }
+  for at in points {
+    box = Bounds {
+      left: min(box.left, at.x),
+      top: min(box.top, at.y),
+      right: max(box.right, at.x),
+      bottom: max(box.bottom, at.y),
     }
   }
 

@@ -34,4 +34,4 @@ fn read_point(text: Str) -> Point {
 expect lines("0,1 4,9; 1,1 2,2 3,1 z").map(line => line.size) == [2, 4]
 expect line("0,1 4,9") == [point(0, -1), point(4, -9)]
 expect line("~ 0,1 4,9 8,1").has(point(4, -9))
-expect geometry.bounds([line("o 4,5 2,3")]).center().distance(point(4, -5)) < 0.05
+expect geometry.bounds(line("o 4,5 2,3")).center().distance(point(4, -5)) < 0.05

@@ -11,6 +11,7 @@ import ./plot { Paper, Plot }
 import ./scenery
 import ./sentence { Word }
 import ./sketch
+import ./smear
 import ./street { Street }
 import ./victim { Victim }
 
@@ -38,22 +39,41 @@ pub fn compose(nesting: author.Nesting, seed: Int) -> Picture {
   for index, place in reverse town.places {
     if place.word.role != :bed { continue }
     in_the_way = victims.filter(each_victim => each_victim.place > index)
-    dashes.push(dash.run(town, place, in_the_way, pile.arrivals[dashes.size].landing, edit rng))
+    landing = pile.arrivals[dashes.size].landing
+    track = (F64(dashes.size) + 0.5) / F64(clauses.size)
+    dashes.push(dash.run(town, place, in_the_way, landing, track, edit rng))
   }
 
   Picture { seed, words, town, victims, pile, dashes }
 }
 
+// The main verb is at depth 0.
+table load_at(depth: Int) -> smear.Load {
+  0     => :full
+  1..=2 => :light
+  else  => :faint
+}
+
 // From back to front. The routes come after everything solid, which would otherwise break them.
 fn Picture.marks(self, edit rng: random.Rng) -> List<Mark> {
-  var marks = List<Mark>()
+  // Only the stains go in front of the victims, who would otherwise drown.
+  var marks = List<Mark>(), stains = List<Mark>()
+  for index, run in @dashes {
+    load = load_at(depth: @dashes.size - 1 - index)
+    for each_smear in smear.along(run.hits, run.route.size - 1, load, edit rng) {
+      edit layer = if each_smear.manner == :stain { stains } else { marks }
+      layer.push(each_smear.mark(run.route))
+    }
+  }
+
   for place in @town.places {
     if place.word.role != :bed { continue }
     bed = sketch.posed(sketch.read(verbs.bed), Pose { at: @town.ground_at(place) })
     sketch.draw(edit marks, bed, :black, edit rng)
   }
 
-  for each_victim in @victims { marks += each_victim.draw(edit rng) }
+  for each_victim in @victims { each_victim.draw(edit marks, edit rng) }
+  marks += stains
   sketch.draw(edit marks, heap.period(@town), :black, edit rng)
   @pile.draw(edit marks, edit rng)
   marks += scenery.draw(@town, "seed {@seed}, nested {@dashes.size - 1}", edit rng)

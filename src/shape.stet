@@ -52,7 +52,7 @@ pub fn clip(line: Line, shape: Line, keep: Side) -> List<Line> {
 
 // Parallel strokes across the shape, at most `spacing` apart.
 pub fn hatch(shape: Line, angle: F64, spacing: F64) -> List<Line> {
-  box = geometry.bounds([shape.map(at => at.turned(-angle))])
+  box = geometry.bounds(shape.map(at => at.turned(-angle)))
   count = geometry.steps(box.height(), spacing)
   var strokes = List<Line>()
   for index in 0..count {

@@ -60,7 +60,7 @@ pub fn posed(parts: Sketch, pose: Pose) -> Sketch {
   parts.map(part => Part { finish: part.finish, line: pose.line(part.line) })
 }
 
-pub fn bounds(parts: Sketch) -> Bounds { geometry.bounds(parts.map(part => part.line)) }
+pub fn bounds(parts: Sketch) -> Bounds { geometry.bounds(parts.flat_map(part => part.line)) }
 
 // Whether paint shows at this point.
 pub fn is_wet_at(parts: Sketch, at: Point) -> Bool {
@@ -70,26 +70,31 @@ pub fn is_wet_at(parts: Sketch, at: Point) -> Bool {
 
 // Draws a sketch in front of the marks that are already there.
 pub fn draw(edit marks: List<Mark>, parts: Sketch, paint: Ink, edit rng: random.Rng) {
+  var near = take_near(edit marks, bounds(parts))
   for part in parts {
-    if part.finish.is_solid { marks = hidden_behind(marks, part.line) }
-    for coat in 0..part.finish.coats { marks += paint.marks(wash(part.line, coat, edit rng)) }
-    if part.finish == :dark { marks += Ink.black.marks(shape.hatch(part.line, 1, 0.4)) }
-    marks.push(Mark { ink: :black, line: part.line })
+    if part.finish.is_solid { hide_behind(edit near, part.line) }
+    for coat in 0..part.finish.coats { near += paint.marks(wash(part.line, coat, edit rng)) }
+    if part.finish == :dark { near += Ink.black.marks(shape.hatch(part.line, 1, 0.4)) }
+    near.push(Mark { ink: :black, line: part.line })
+  }
+
+  marks += near
+}
+
+fn hide_behind(edit marks: List<Mark>, cover: Line) {
+  for mark in take_near(edit marks, geometry.bounds(cover)) {
+    marks += mark.ink.marks(shape.clip(mark.line, cover, :outside))
   }
 }
 
-fn hidden_behind(take marks: List<Mark>, cover: Line) -> List<Mark> {
-  box = geometry.bounds([cover])
-  var showing = List<Mark>()
-  for mark in take marks {
-    if geometry.bounds([mark.line]).overlaps(box) {
-      showing += mark.ink.marks(shape.clip(mark.line, cover, :outside))
-    } else {
-      showing.push(mark)
-    }
+// Takes out the marks that may reach into the box, which are few of those on a page.
+fn take_near(edit marks: List<Mark>, box: Bounds) -> List<Mark> {
+  var near = List<Mark>()
+  for mark in take replace(edit marks, []) {
+    if geometry.bounds(mark.line).overlaps(box) { near.push(mark) } else { marks.push(mark) }
   }
 
-  showing
+  near
 }
 
 // One coat of loose, overlapping marker strokes. Every second coat is a shadow, which leaves out
@@ -97,7 +102,7 @@ fn hidden_behind(take marks: List<Mark>, cover: Line) -> List<Mark> {
 fn wash(area: Line, coat: Int, edit rng: random.Rng) -> List<Line> {
   is_shadow = coat % 2 == 1
   angle = shape.grain(area) + F64(coat) * 0.3 + dice.within(edit rng, 0.08)
-  center = geometry.bounds([area]).center()
+  center = geometry.bounds(area).center()
   var strokes = List<Line>()
   for hatch in shape.hatch(area, angle, if is_shadow { 1.3 } else { 1.0 }) {
     from = hatch[0]

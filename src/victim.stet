@@ -62,11 +62,10 @@ pub fn Victim.wet_spot(self, edit rng: random.Rng) -> Point {
   }
 }
 
-pub fn Victim.draw(self, edit rng: random.Rng) -> List<Mark> {
+pub fn Victim.draw(self, edit marks: List<Mark>, edit rng: random.Rng) {
   paint = Ink.paint(@noun)
-  var marks = paint.marks(puddle(@foot, edit rng))
+  marks += paint.marks(puddle(@foot, edit rng))
   sketch.draw(edit marks, @parts, paint, edit rng)
-  marks
 }
 
 // The paint has run down, and is dripping off the curb.
