@@ -1,16 +1,19 @@
 // The verbs as they finish: the first to land at the bottom, and the main verb teetering on top.
 import random
-import ./alphabet { Style }
 import ./art/verbs
+import ./costume { Figure, Posture }
 import ./dice
 import ./geometry { Bounds, Point, Pose, point }
 import ./ink { Mark }
-import ./lexicon { Verb }
-import ./sketch { Part, Sketch }
+import ./lexicon { Noun, Verb }
+import ./sketch { Sketch }
 import ./street { Finish, Street }
 
+// A verb, and the nouns that are in its way.
+pub data Errand { verb: Verb, victims: List<Noun> }
+
 // `landing` is where its dash ends.
-pub data Arrival { verb: Verb, body: Sketch, landing: Point }
+pub data Arrival { verb: Verb, figure: Figure, landing: Point }
 
 // The arrivals are in the order of landing, and the origin is on the ground.
 pub data Heap { arrivals: List<Arrival> }
@@ -22,7 +25,7 @@ const casualty_spacing = 50.0
 const run_up = 16.0
 const period_room = 5.0
 
-pub fn pile(in_landing_order: [Verb], edit rng: random.Rng) -> Heap {
+pub fn pile(in_landing_order: [Errand], edit rng: random.Rng) -> Heap {
   require in_landing_order.size >= 1
 
   var arrivals = List<Arrival>(), y = 0.0
@@ -33,42 +36,33 @@ pub fn pile(in_landing_order: [Verb], edit rng: random.Rng) -> Heap {
       x = (F64(column) - F64(count - 1) / 2) * casualty_spacing + dice.within(edit rng, 3)
       angle = dice.within(edit rng, if y == 0 { 0.02 } else { 0.11 })
       pose = Pose { at: point(x, y), angle, is_mirrored: arrivals.size % 2 == 1 }
-      arrivals.push(casualty(in_landing_order[arrivals.size], pose, edit rng))
+      arrivals.push(arrive(in_landing_order[arrivals.size], :sprawling, pose, edit rng))
     }
 
     y -= layer_height
   }
 
   pose = Pose { at: point(-2, y), angle: dice.between(edit rng, -0.16, 0.06) }
-  verb = in_landing_order[casualties]
-  body = sprinter(verb.german, pose, edit rng)
-  arrivals.push(Arrival { verb, body, landing: pose.point(point(-19, -8)) })
+  arrivals.push(arrive(in_landing_order[casualties], :sprinting, pose, edit rng))
   Heap { arrivals }
 }
 
 // The widest layer that leaves enough verbs for a pyramid on top of it.
 fn layer_size(left: Int) -> Int { ((8 * left + 1).isqrt() - 1) / 2 }
 
-fn casualty(verb: Verb, pose: Pose, edit rng: random.Rng) -> Arrival {
-  upright = Pose { ..pose, is_mirrored: false }
-  name =
-    shirt_label(verb.german, point(if pose.is_mirrored { 0.5 } else { -0.5 }, -3), 0.27, edit rng)
-  body = sketch.posed(sketch.read(verbs.casualty), pose) + sketch.posed(name, upright)
-  Arrival { verb, body, landing: upright.point(point(-17, -5)) }
+fn arrive(errand: Errand, posture: Posture, pose: Pose, edit rng: random.Rng) -> Arrival {
+  figure = costume.dress(posture, errand.verb.german, errand.victims, pose, edit rng)
+  left_end = if posture == :sprinting { point(-17, -12) } else { point(-17, -5) }
+  Arrival {
+    verb: errand.verb,
+    figure,
+    landing: Pose { ..pose, is_mirrored: false }.point(left_end),
+  }
 }
 
-pub fn sprinter(label: Str, pose: Pose, edit rng: random.Rng) -> Sketch {
-  name = shirt_label(label, point(0, -13.4), 0.6, edit rng)
-  sketch.posed(sketch.read(verbs.sprinter), pose)
-    + sketch.posed(name, Pose { ..pose, is_mirrored: false })
+pub fn Heap.bounds(self) -> Bounds {
+  sketch.bounds(@arrivals.flat_map(arrival => arrival.figure.parts()))
 }
-
-fn shirt_label(text: Str, at: Point, largest_scale: F64, edit rng: random.Rng) -> Sketch {
-  style = Style { scale: min(largest_scale, 22.5 / Style { scale: 1 }.width(text)) }
-  style.write(text, at, edit rng).map(line => Part { finish: :line, line })
-}
-
-pub fn Heap.bounds(self) -> Bounds { sketch.bounds(@arrivals.flat_map(arrival => arrival.body)) }
 
 pub fn Heap.room(self) -> Finish {
   box = @bounds()
@@ -81,14 +75,14 @@ pub fn Heap.placed(self, town: Street) -> Heap {
   Heap {
     arrivals: @arrivals.map(arrival => Arrival {
       verb: arrival.verb,
-      body: sketch.posed(arrival.body, pose),
+      figure: arrival.figure.posed(pose),
       landing: pose.point(arrival.landing),
     }),
   }
 }
 
 pub fn Heap.draw(self, edit marks: List<Mark>, edit rng: random.Rng) {
-  for arrival in @arrivals { sketch.draw(edit marks, arrival.body, :black, edit rng) }
+  for arrival in @arrivals { arrival.figure.draw(edit marks, edit rng) }
 }
 
 pub fn period(town: Street) -> Sketch {
@@ -98,7 +92,7 @@ pub fn period(town: Street) -> Sketch {
 test "no verb ends up under one that landed before it" (seed: Int) {
   var rng = random.new(seed)
   order = Verb.all[..each(1..=11)]
-  arrivals = pile(order, edit rng).arrivals
+  arrivals = pile(order.map(verb => Errand { verb, victims: [] }), edit rng).arrivals
   expect arrivals.map(arrival => arrival.verb) == order
   for at in 1..arrivals.size {
     expect arrivals[at].landing.y < arrivals[at - 1].landing.y + layer_height / 2

@@ -9,7 +9,7 @@ import ./heap { Heap }
 import ./ink { Ink, Mark }
 import ./plot { Paper, Plot }
 import ./scenery
-import ./sentence { Word }
+import ./sentence { Clause, Word }
 import ./sketch
 import ./smear
 import ./street { Street }
@@ -29,7 +29,7 @@ pub fn compose(nesting: author.Nesting, seed: Int) -> Picture {
   clauses = author.make_up(nesting, seed)
   words = sentence.words(clauses)
   var rng = random.stream(seed, 1)
-  unplaced = heap.pile(clauses.reversed().map(clause => clause.verb), edit rng)
+  unplaced = heap.pile(errands(clauses).reversed(), edit rng)
   town = street.lay_out(words, unplaced.room())
   pile = unplaced.placed(town)
   victims = victim.line_up(town, edit rng)
@@ -45,6 +45,14 @@ pub fn compose(nesting: author.Nesting, seed: Int) -> Picture {
   }
 
   Picture { seed, words, town, victims, pile, dashes }
+}
+
+// A clause includes those that are nested in it.
+fn errands(clauses: [Clause]) -> List<heap.Errand> {
+  List.filled_by(clauses.size, depth => heap.Errand {
+    verb: clauses[depth].verb,
+    victims: clauses[depth..].flat_map(clause => clause.phrases.map(phrase => phrase.noun)),
+  })
 }
 
 // The main verb is at depth 0.

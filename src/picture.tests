@@ -35,6 +35,7 @@ test "each verb runs from its own bed, through every noun of its clause, to its 
 
     nouns = clauses[depth..].flat_map(inner => inner.phrases.map(phrase => phrase.noun))
     expect run.hits.map(hit => hit.noun) == nouns
+    expect arrival.figure.bits.map(bit => bit.noun) == nouns
     expect run.hits.map(hit => hit.at).is_sorted()
     for hit in run.hits {
       [owner] = drawing.victims.filter(figure => figure.noun == hit.noun) else panic("one owner")
