@@ -30,11 +30,13 @@ pub fn run(
   dash = Dash { route: [town.ground_at(bed) + mattress], hits: [], knocks: [] }
   var runner = Runner { dash, row: bed.row, track }
   for each_victim in victims {
-    runner.go_to(town, each_victim.row, each_victim.wet_spot(edit rng), edit rng)
+    how = runner.next_pratfall(edit rng)
+    runner.go_to(town, each_victim.row, each_victim.wet_spot(edit rng), how, edit rng)
     runner.dash.hits.push(Hit { noun: each_victim.noun, at: runner.dash.route.size - 1 })
   }
 
-  runner.go_to(town, town.rows.size - 1, landing, edit rng)
+  // It flies in, since a skid would scribble over those who are already lying there.
+  runner.go_to(town, town.rows.size - 1, landing, :somersault, edit rng)
   runner.dash
 }
 
@@ -46,16 +48,22 @@ fn Runner.follow(edit self, line: Line) {
   @dash.route.extend(line[1..])
 }
 
-fn Runner.go_to(edit self, town: Street, row: Size, goal: Point, edit rng: random.Rng) {
+fn Runner.go_to(
+  edit self,
+  town: Street,
+  row: Size,
+  goal: Point,
+  how: Pratfall,
+  edit rng: random.Rng,
+) {
   while @row < row {
     @follow(way_down(town, @row, @here(), @track, edit rng))
     @row += 1
   }
 
-  next = @next_pratfall(edit rng)
-  leg = pratfall.leg(next, @here(), goal, town.rows[row], edit rng)
+  leg = pratfall.leg(how, @here(), goal, town.rows[row], edit rng)
   @follow(leg.line)
-  for at in leg.knocks { @dash.knocks.push(Knock { pratfall: next, at }) }
+  for at in leg.knocks { @dash.knocks.push(Knock { pratfall: how, at }) }
 }
 
 // A verb leaps out of bed, and then has each pratfall in a random order before it repeats any.
@@ -75,8 +83,8 @@ fn way_down(town: Street, row: Size, from: Point, track: F64, edit rng: random.R
   bend = [
     corner(from),
     near(town.right() + 7, ground - mix(40, 10, track), edit rng),
-    near(town.right() + mix(21, 10, track), ground + 12, edit rng),
-    near(town.right() + mix(16, 8, track), ground + mix(36, 27, track), edit rng),
+    near(town.right() + mix(22, 14, track), ground + 10, edit rng),
+    near(town.right() + mix(16, 9, track), ground + mix(35, 27, track), edit rng),
   ]
 
   var lane = List<Knot>()
@@ -97,7 +105,7 @@ fn way_down(town: Street, row: Size, from: Point, track: F64, edit rng: random.R
   var line = geometry.curve(bend + lane + descent, step)
   for swerve in 1..swerves {
     if not rng.chance(0.55) { continue }
-    spot = lane[swerve].at + point(dice.within(edit rng, 8), 0)
+    spot = lane[swerve].at + point(dice.within(edit rng, 18), 0)
     nearest = line.find_min_by(at => at.distance(spot)) else panic("a curve has points")
     line = looped(line, F64(nearest) / F64(line.size - 1), dice.between(edit rng, 3, 6))
   }

@@ -22,7 +22,7 @@ const layer_height = 9.6
 const casualty_spacing = 50.0
 
 // Between the last noun and the heap, and between the heap and the end of the last word.
-const run_up = 16.0
+const run_up = 30.0
 const period_room = 5.0
 
 pub fn pile(in_landing_order: [Errand], edit rng: random.Rng) -> Heap {

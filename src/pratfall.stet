@@ -21,7 +21,7 @@ pub fn leg(pratfall: Pratfall, from: Point, to: Point, row: Row, edit rng: rando
   end = corner(to)
   match pratfall {
     :somersault => {
-      radius = dice.between(edit rng, 4.5, 8.5)
+      radius = dice.between(edit rng, 5.5, 10.5)
       height = dice.between(edit rng, 20, min(floor - roof, 80) - 2 * radius - 3)
       top = Knot { at: along(from, to, dice.between(edit rng, 0.4, 0.6), floor - height) }
       arc = geometry.curve([start, top, end], step)

@@ -10,7 +10,7 @@ pub const german_style = Style { scale: 0.38, is_bold: true }
 pub const english_style = Style { scale: 0.25, slant: 0.2 }
 
 // The room for a picture above its word.
-pub const noun_width = 30.0
+pub const noun_width = 35.0
 pub const bed_width = 27.0
 
 // These are measured down from a row's ground, which is its upper curb.
@@ -88,7 +88,7 @@ fn in_rows(groups: [Group], count: Int, finish: Finish) -> Street {
     List.filled_by(count, row => copy groups[(if row == 0 { 0 } else { ends[row - 1] })..ends[row]])
   longest = runs.map(run => run.sum(group => group.width)).max() else panic("there's a row")
 
-  last_sky = max(sky_height, finish.height + 2 * lane_half_width)
+  last_sky = max(sky_height, finish.height + 4 * lane_half_width)
   least_height = top_margin + F64(count - 1) * (sky_height + lane_depth) + last_sky + bottom_margin
   width = max(left_margin + longest + right_margin, least_height / paper_ratio)
   height = width * paper_ratio
