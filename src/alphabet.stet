@@ -70,6 +70,7 @@ table strokes_of(letter: Char) -> Str? {
   ','  => "~ 1.2,1.2 1.2,-1 0,-3.4"
   '.'  => "o 0.7,0.7 0.7,0.7; o 0.7,0.7 0.25,0.25"
   '!'  => "0.7,16 0.5,5; o 0.5,0.6 0.45,0.45"
+  '?'  => "~ 0,13 3.4,16 7,13.2 5.4,9.6 3.4,7.4 3.4,4.8; o 3.4,0.6 0.45,0.45"
   '-'  => "0,5.2 4,5.5"
   else => none
 }

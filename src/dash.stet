@@ -14,6 +14,15 @@ pub data Knock { pratfall: Pratfall, at: Point }
 
 pub data Dash { route: Line, hits: List<Hit>, knocks: List<Knock> }
 
+// The nouns that have been hit by the time that the verb reaches this point of its route.
+pub fn Dash.victims_by(self, reached: Int) -> List<Noun> {
+  claim every noun in result {
+    any hit in @hits { hit.noun == noun and hit.at <= reached }
+  }
+
+  @hits.filter(hit => hit.at <= reached).map(hit => hit.noun)
+}
+
 type Runner { dash: Dash, row: Size, track: F64, pratfalls: List<Pratfall> = [] }
 
 const mattress = Point { x: -1, y: -7 }

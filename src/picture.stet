@@ -5,12 +5,14 @@ import ./art/verbs
 import ./author
 import ./dash { Dash }
 import ./geometry { Point, Pose, point }
+import ./glimpse { Glimpse }
 import ./heap { Heap }
 import ./ink { Ink, Mark }
 import ./plot { Paper, Plot }
 import ./scenery
 import ./sentence { Clause, Word }
-import ./sketch
+import ./sketch { Sketch }
+import ./sky { Sky }
 import ./smear
 import ./street { Street }
 import ./victim { Victim }
@@ -23,6 +25,7 @@ pub data Picture {
   victims: List<Victim>,
   pile: Heap,
   dashes: List<Dash>,
+  glimpses: List<Glimpse>,
 }
 
 pub fn compose(nesting: author.Nesting, seed: Int) -> Picture {
@@ -44,7 +47,16 @@ pub fn compose(nesting: author.Nesting, seed: Int) -> Picture {
     dashes.push(dash.run(town, place, in_the_way, landing, track, edit rng))
   }
 
-  Picture { seed, words, town, victims, pile, dashes }
+  standing = victims.map(figure => figure.parts) + beds(town) + [heap.period(town)]
+  traffic = dashes.flat_map(run => run.route.chunks(4).map(stretch => stretch[0]))
+  var sky = Sky { town, taken: standing.map(sketch.bounds) + [pile.bounds()], traffic }
+  glimpses = glimpse.catch_all(dashes, edit sky, edit rng)
+  Picture { seed, words, town, victims, pile, dashes, glimpses }
+}
+
+fn beds(town: Street) -> List<Sketch> {
+  places = town.places.filter(place => place.word.role == :bed)
+  places.map(place => sketch.posed(sketch.read(verbs.bed), Pose { at: town.ground_at(place) }))
 }
 
 // A clause includes those that are nested in it.
@@ -74,14 +86,10 @@ fn Picture.marks(self, edit rng: random.Rng) -> List<Mark> {
     }
   }
 
-  for place in @town.places {
-    if place.word.role != :bed { continue }
-    bed = sketch.posed(sketch.read(verbs.bed), Pose { at: @town.ground_at(place) })
-    sketch.draw(edit marks, bed, :black, edit rng)
-  }
-
+  for bed in beds(@town) { sketch.draw(edit marks, bed, :black, edit rng) }
   for each_victim in @victims { each_victim.draw(edit marks, edit rng) }
   marks += stains
+  for seen in @glimpses { seen.figure.draw(edit marks, edit rng) }
   sketch.draw(edit marks, heap.period(@town), :black, edit rng)
   @pile.draw(edit marks, edit rng)
   marks += scenery.draw(@town, "seed {@seed}, nested {@dashes.size - 1}", edit rng)

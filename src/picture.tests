@@ -68,3 +68,21 @@ test "no verb runs over the words" (nesting: author.Nesting, seed: Int) {
     expect run.route.first_where(at => words.any(box => box.has(at))) == none
   }
 }
+
+test "a verb in mid-dash wears only what it has hit so far" (nesting: author.Nesting, seed: Int) {
+  drawing = compose(nesting, seed)
+  words = writing(drawing.town)
+  for seen in drawing.glimpses {
+    run = drawing.dashes[seen.dash]
+    worn = seen.figure.bits.map(bit => bit.noun)
+    for hit in run.hits { expect worn.has(hit.noun) == (hit.at <= seen.at) }
+    expect worn.all(noun => run.hits.any(hit => hit.noun == noun))
+
+    box = sketch.bounds(seen.figure.parts())
+    expect box.has(run.route[seen.at]) and not words.any(word => word.overlaps(box))
+  }
+}
+
+test "the verb can be glimpsed on most pages" {
+  expect List.filled_by(20, seed => compose(2, seed).glimpses.size).count(count => count >= 2) >= 18
+}
