@@ -75,15 +75,19 @@ table strokes_of(letter: Char) -> Str? {
   else => none
 }
 
-table umlaut_base(letter: Char) -> Char? {
-  'ä'  => 'a'
-  'ö'  => 'o'
-  'ü'  => 'u'
+// An umlaut's vowel, and its dots.
+table umlaut(letter: Char) -> (Char, Str)? {
+  'ä'  => ('a', low_dots)
+  'ö'  => ('o', low_dots)
+  'ü'  => ('u', low_dots)
+  'Ä'  => ('A', high_dots)
+  'Ö'  => ('O', high_dots)
+  'Ü'  => ('U', high_dots)
   else => none
 }
 
-const umlaut_dots = "o 1.8,13.4 0.35,0.35; o 5.6,13.4 0.35,0.35"
-const letter_gap = 2.3
+const low_dots = "o 1.8,13.4 0.35,0.35; o 5.6,13.4 0.35,0.35"
+const high_dots = "o 3,19.4 0.35,0.35; o 7.8,19.4 0.35,0.35"
 const space_width = 4.0
 
 type Glyph { lines: List<Line>, width: F64 }
@@ -95,9 +99,9 @@ fn read_glyphs() -> Map<Char, Glyph> {
   all[' '] = Glyph { lines: [], width: space_width }
   for code in 0..256 {
     letter = Char(u8(code))
-    base = umlaut_base(letter)
-    strokes = strokes_of(base else letter) else continue
-    lines = notation.lines(if base is none { strokes } else { "{strokes}; {umlaut_dots}" })
+    (base, dots) = umlaut(letter) else (letter, "")
+    strokes = strokes_of(base) else continue
+    lines = notation.lines(if dots.is_empty() { strokes } else { "{strokes}; {dots}" })
     all[letter] = Glyph { lines, width: geometry.bounds(lines.flat_map(line => line)).right }
   }
 
@@ -109,11 +113,11 @@ fn glyph(letter: Char) -> read Glyph {
 }
 
 // `scale` 1 makes a capital 16 high. A bold letter is written twice.
-pub data Style { scale: F64, slant: F64 = 0, is_bold: Bool = false }
+pub data Style { scale: F64, slant: F64 = 0, is_bold: Bool = false, letter_gap: F64 = 2.3 }
 
 pub fn Style.width(self, text: Str) -> F64 {
-  var total = -letter_gap
-  for letter in text.chars { total += glyph(letter).width + letter_gap }
+  var total = -@letter_gap
+  for letter in text.chars { total += glyph(letter).width + @letter_gap }
   total * @scale
 }
 
@@ -134,7 +138,7 @@ pub fn Style.write(self, text: Str, center: Point, edit rng: random.Rng) -> List
       lines.push(line)
     }
 
-    left += (shape.width + letter_gap) * @scale
+    left += (shape.width + @letter_gap) * @scale
   }
 
   lines

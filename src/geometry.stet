@@ -58,6 +58,10 @@ pub fn Bounds.center(self) -> Point { point(@left + @right, @top + @bottom) / 2 
 
 pub fn Bounds.has(self, at: Point) -> Bool { @left <= at.x <= @right and @top <= at.y <= @bottom }
 
+pub fn Bounds.grown(self, by: F64) -> Bounds {
+  Bounds { left: @left - by, top: @top - by, right: @right + by, bottom: @bottom + by }
+}
+
 pub fn Bounds.overlaps(self, other: Bounds) -> Bool {
   @left <= other.right and other.left <= @right and @top <= other.bottom and other.top <= @bottom
 }

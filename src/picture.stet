@@ -4,11 +4,12 @@ import random
 import ./art/verbs
 import ./author
 import ./dash { Dash }
-import ./geometry { Point, Pose, point }
+import ./geometry { Line, Point, Pose, point }
 import ./glimpse { Glimpse }
 import ./heap { Heap }
 import ./ink { Ink, Mark }
 import ./plot { Paper, Plot }
+import ./racket
 import ./scenery
 import ./sentence { Clause, Word }
 import ./sketch { Sketch }
@@ -26,6 +27,7 @@ pub data Picture {
   pile: Heap,
   dashes: List<Dash>,
   glimpses: List<Glimpse>,
+  noises: List<Line>,
 }
 
 pub fn compose(nesting: author.Nesting, seed: Int) -> Picture {
@@ -51,7 +53,8 @@ pub fn compose(nesting: author.Nesting, seed: Int) -> Picture {
   traffic = dashes.flat_map(run => run.route.chunks(4).map(stretch => stretch[0]))
   var sky = Sky { town, taken: standing.map(sketch.bounds) + [pile.bounds()], traffic }
   glimpses = glimpse.catch_all(dashes, edit sky, edit rng)
-  Picture { seed, words, town, victims, pile, dashes, glimpses }
+  noises = racket.of(dashes[nesting], edit sky, edit rng)
+  Picture { seed, words, town, victims, pile, dashes, glimpses, noises }
 }
 
 fn beds(town: Street) -> List<Sketch> {
@@ -92,6 +95,7 @@ fn Picture.marks(self, edit rng: random.Rng) -> List<Mark> {
   for seen in @glimpses { seen.figure.draw(edit marks, edit rng) }
   sketch.draw(edit marks, heap.period(@town), :black, edit rng)
   @pile.draw(edit marks, edit rng)
+  marks += Ink.black.marks(@noises)
   marks += scenery.draw(@town, "seed {@seed}, nested {@dashes.size - 1}", edit rng)
   marks + Ink.pencil.marks(@dashes.map(each_dash => each_dash.route))
 }

@@ -55,7 +55,7 @@ pub fn leg(pratfall: Pratfall, from: Point, to: Point, row: Row, edit rng: rando
       }
 
       knots.push(Knot { at: along(from, to, last + 0.08, max(roof + 4, to.y - 5)) })
-      Leg { line: geometry.curve(knots + [end], step) }
+      Leg { line: geometry.curve(knots + [end], step), knocks: [along(from, to, first, floor)] }
     }
     :ricochet => {
       high = along(from, to, dice.between(edit rng, 0.25, 0.45), roof)

@@ -3,7 +3,7 @@ import random
 import ./art/living
 import ./art/things
 import ./dice
-import ./geometry { Line, Point, Pose, point }
+import ./geometry { Bounds, Line, Point, Pose, point }
 import ./ink { Ink, Mark }
 import ./lexicon { Noun }
 import ./sketch { Sketch }
@@ -54,8 +54,15 @@ pub fn line_up(town: Street, edit rng: random.Rng) -> List<Victim> {
   victims
 }
 
-// A random point of its paint, well clear of the ground.
+// A random point of its paint, which tends to be near its middle.
 pub fn Victim.wet_spot(self, edit rng: random.Rng) -> Point {
+  middle = sketch.bounds(@parts).center()
+  one = @any_wet_spot(edit rng)
+  other = @any_wet_spot(edit rng)
+  if one.distance(middle) < other.distance(middle) { one } else { other }
+}
+
+fn Victim.any_wet_spot(self, edit rng: random.Rng) -> Point {
   loop {
     spot = @foot + point(dice.within(edit rng, 11), -dice.between(edit rng, 9, 32))
     if sketch.is_wet_at(@parts, spot) { return spot }
@@ -65,7 +72,21 @@ pub fn Victim.wet_spot(self, edit rng: random.Rng) -> Point {
 pub fn Victim.draw(self, edit marks: List<Mark>, edit rng: random.Rng) {
   paint = Ink.paint(@noun)
   marks += paint.marks(puddle(@foot, edit rng))
+  marks += paint.marks(splashes(sketch.bounds(@parts), edit rng))
   sketch.draw(edit marks, @parts, paint, edit rng)
+}
+
+// Drops that were knocked out of it, and are flying on the way that the verb went.
+fn splashes(body: Bounds, edit rng: random.Rng) -> List<Line> {
+  var strokes = List<Line>()
+  for _ in 0..9 {
+    way = geometry.heading(dice.between(edit rng, -1.15, 0.15))
+    from = body.center() + way * dice.between(edit rng, 16, 25)
+    to = from + way * dice.between(edit rng, 0.8, 4)
+    strokes += [[from, to], [from.toward(to, 0.5), to], [from.toward(to, 0.8), to]]
+  }
+
+  strokes
 }
 
 // The paint has run down, and is dripping off the curb.
