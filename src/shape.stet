@@ -34,12 +34,20 @@ pub type Side = inside | outside
 
 // The pieces of a line that are on one side of the shape's edge.
 pub fn clip(line: Line, shape: Line, keep: Side) -> List<Line> {
+  box = geometry.bounds(shape)
   var pieces = List<Line>(), is_pen_down = false
   for index in 1..line.size {
     var from = line[index - 1]
-    cuts = crossings(shape, from, line[index]).map(share => from.toward(line[index], share))
-    for to in cuts + [line[index]] {
-      is_kept = contains(shape, from.toward(to, 0.5)) == (keep == :inside)
+    is_near = geometry.bounds(line[index - 1..index + 1]).overlaps(box)
+    shares: List<F64> = if is_near { crossings(shape, from, line[index]) } else { [] }
+    for cut in 0..=shares.size {
+      to = if cut < shares.size {
+        line[index - 1].toward(line[index], shares[cut])
+      } else {
+        line[index]
+      }
+
+      is_kept = (is_near and contains(shape, from.toward(to, 0.5))) == (keep == :inside)
       if is_kept and not is_pen_down { pieces.push([from]) }
       if is_kept { pieces[pieces.size - 1].push(to) }
       is_pen_down = is_kept
