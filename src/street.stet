@@ -22,8 +22,8 @@ pub const lane_depth = 37.0
 pub const lane_half_width = 4.2
 const sky_height = 60.0
 const word_gap = 4.0
-const left_margin = 42.0
-const right_margin = 33.0
+const left_margin = 44.0
+const right_margin = 37.0
 const top_margin = 24.0
 const bottom_margin = 46.0
 const paper_ratio = 2.0.sqrt()
