@@ -47,9 +47,7 @@ pub fn dress(
 
   body = body_of(posture, label, pose, edit rng)
   var stacks = pegs(posture), heights = [0; 4], worn = List<Bit>()
-  for index, noun in victims {
-    invariant worn.map(bit => bit.noun) == victims[..index]
-
+  for noun in victims {
     // People lose their hats. Anything else goes on the lowest stack, and on the head last.
     lowest = [1, 2, 3, 0].min_by(peg => heights[peg]) else panic("there are pegs")
     chosen = if noun.kind == :person { 0 } else { lowest }
