@@ -6,7 +6,7 @@ import ./sentence
 
 // Draws a German sentence for a pen plotter, with its verbs sprinting to the end of it.
 data Options {
-  nested: author.Nesting = 2,  // how many clauses to nest in the main one, from 0 to 10
+  nested: author.Nesting = 2,  // how many clauses to nest in the main one
   seed: Int?,                  // the same seed gives the same drawing; random if left out
   out: cli.File?,              // where to save the SVG; printed if left out
 }
