@@ -1,12 +1,40 @@
 import ./teacher
 
-test "the German is correct, at every depth" {
+fn homework(nesting: Nesting) -> List<List<sentence.Word>> {
+  List.filled_by(150, seed => sentence.words(make_up(nesting, seed)))
+}
+
+test "the German and its translation are correct, at every depth" {
   nesting = each(0..=10)
-  for seed in 0..150 {
-    text = sentence.german(sentence.words(make_up(nesting, seed)))
-    teacher.mark(text)
-    expect text.count(",") == 2 * nesting
+  for words in homework(nesting) {
+    teacher.mark(sentence.german(words), sentence.english(words))
+    expect sentence.german(words).count(",") == 2 * nesting
   }
+}
+
+// A new word that never came up in those sentences would never be marked.
+test "the sentences that are marked have every word, and every noun in every case" {
+  var seen = Set<Text>()
+  for nesting in 0..=10 {
+    for words in homework(nesting) {
+      for at, word in words {
+        seen.add(word.german)
+        if word.role is :noun(_) { seen.add("{words[at - 1].german} {word.german}") }
+      }
+    }
+  }
+
+  for noun in Noun.all {
+    for case in Case.all {
+      if case == :nominative and not noun.is_alive() { continue }
+      expect seen.has("{lexicon.article(noun.gender, case)} {noun.german(case)}")
+    }
+  }
+
+  expect Adjective.all.all(word => seen.has("{word.stem}e") and seen.has("{word.stem}en"))
+  expect Preposition.all.all(word => seen.has(word.german))
+  expect Adverb.all.all(word => seen.has(word.german))
+  expect Verb.all.all(word => seen.has(word.german))
 }
 
 test "any seed gives the clauses that were asked for, with no noun or verb twice" (
@@ -23,6 +51,7 @@ test "any seed gives the clauses that were asked for, with no noun or verb twice
 
 test "the English goes word for word" (nesting: Nesting, seed: Int) {
   words = sentence.words(make_up(nesting, seed))
+  teacher.mark(sentence.german(words), sentence.english(words))
   expect sentence.english(words).words().count() == sentence.german(words).words().count()
   for word in words {
     if word.role is :noun(_) { expect teacher.is_english_for(word.english, word.german) }

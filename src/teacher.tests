@@ -1,5 +1,6 @@
-// A German teacher, who marks a sentence from its text alone. It has its own dictionary and its own
-// declensions, and uses nothing of the program's, so that one slip can't be in both.
+// A German teacher, who marks a sentence and its translation from their text alone. It has its own
+// dictionary and its own declensions, and uses nothing of the program's, so that one slip can't be
+// in both.
 
 pub data Mistake { word: Text, why: Text }
 
@@ -32,13 +33,38 @@ const nouns = """
   f Badewanne Badewanne Badewanne Badewanne bathtub
   """
 
-const stems = "empört ahnungslos schläfrig höflich mürrisch tapfer kostbar wacklig geliehen nagelneu verdächtig unschuldig"
-const participles = "gekauft beleidigt gegessen geheiratet verhaftet gebügelt geküsst geerbt"
+// These are a "who", and the other nouns are a "which".
+const living = "aunt cook king witch sailor goose dachshund pig snail elephant frog owl"
 
-const transitives =
-  "suchte kitzelte bewunderte malte wusch versteckte polierte jagte biss fand lobte stahl"
+// Each of the other words is followed by its English.
+const adverbs = """
+  Gestern=Yesterday Heute=Today Leider=Sadly Angeblich=Allegedly Neulich=Recently
+  Natürlich=Naturally Endlich=Finally
+  """
 
-const ditransitives = "schenkte lieh zeigte brachte versprach schuldete"
+const prepositions = """
+  ohne=without mit=with neben=beside hinter=behind unter=under auf=on trotz=despite wegen=because-of
+  """
+
+const stems = """
+  empört=outraged ahnungslos=unsuspecting schläfrig=sleepy höflich=polite mürrisch=grumpy
+  tapfer=brave kostbar=precious wacklig=wobbly geliehen=borrowed nagelneu=brand-new
+  verdächtig=suspicious unschuldig=innocent
+  """
+
+const participles = """
+  gekauft=bought beleidigt=insulted gegessen=eaten geheiratet=married verhaftet=arrested
+  gebügelt=ironed geküsst=kissed geerbt=inherited
+  """
+
+const transitives = """
+  suchte=sought kitzelte=tickled bewunderte=admired malte=painted wusch=washed versteckte=hid
+  polierte=polished jagte=chased biss=bit fand=found lobte=praised stahl=stole
+  """
+
+const ditransitives = """
+  schenkte=gave lieh=lent zeigte=showed brachte=brought versprach=promised schuldete=owed
+  """
 
 const nominative = 0
 const accusative = 1
@@ -59,70 +85,81 @@ table governed_case(word: Str) -> Int? {
   else               => none
 }
 
+// A word, and the English that's under it.
+type Pair { german: Text, english: Text }
+
+// A noun's gender and its English, which are all that a pronoun needs to know of it.
+type Head { gender: Text, english: Text }
+
 // Reads the words from the left, with each mark as a word of its own.
-type Reader { words: List<Text>, at: Int = 0 }
+type Reader { words: List<Pair>, at: Int = 0 }
 
-fn Reader.peek(self) -> Text { @words.get(@at) else "" }
+fn Reader.peek(self) -> Text { @words.get(@at)?.german else "" }
 
-fn Reader.next(edit self) -> Text {
-  word = @peek()
+fn Reader.next(edit self) -> Pair {
+  word = @words.get(@at) else fail Mistake { word: "", why: "it ends too soon" }
   @at += 1
   word
 }
 
-fn Reader.one_of(edit self, choices: Str) {
-  word = @next()
-  if not choices.words().has(word) { fail Mistake { word, why: "expected one of: {choices}" } }
+fn Pair.must_be(self, choices: Str) {
+  if not choices.words().has("{@german}={@english}") {
+    fail Mistake { word: "{@german}={@english}", why: "expected one of: {choices}" }
+  }
 }
 
-// Reads an article, perhaps an adjective, and a noun, and returns the noun's gender.
-fn Reader.noun_phrase(edit self, case: Int) -> Text {
+fn Reader.one_of(edit self, choices: Str) { @next().must_be(choices) }
+
+// Reads an article, perhaps an adjective, and a noun.
+fn Reader.noun_phrase(edit self, case: Int) -> Head {
   article = @next()
-  adjective: Text? = if @peek().bytes[0] is 'a'..='z' { @next() } else { none }
+  adjective: Pair? = if @peek().bytes[0] is 'a'..='z' { @next() } else { none }
   noun = @next()
-  entry = nouns.lines().first_where(line => line.words().get(1 + case) == noun)
-    else fail Mistake { word: noun, why: "not a noun in case {case}" }
+  line = nouns.lines().first_where(line => line.words().get(1 + case) == noun.german)
+    else fail Mistake { word: noun.german, why: "not a noun in case {case}" }
 
-  forms = declension(entry[..1]).words().list()
-  if article != forms[case] {
-    fail Mistake { word: article, why: "wrong article for {noun}" }
-  }
+  entry = line.words().list()
+  forms = declension(entry[0]).words().list()
+  noun.must_be("{entry[1 + case]}={entry[5]}")
+  article.must_be("{forms[case]}=the")
+  if adjective is some(word) { word.must_be(stems.replace("=", "{forms[4 + case]}=")) }
 
-  if adjective is some(word) and not stems.words().any(stem => word == "{stem}{forms[4 + case]}") {
-    fail Mistake { word, why: "wrong ending for {noun}" }
-  }
-
-  entry[..1]
+  Head { gender: entry[0], english: entry[5] }
 }
 
 // Reads a phrase in each of these cases, any prepositional phrases and any relative clause.
 fn Reader.middle(edit self, cases: [Int]) {
-  var gender = "", done = 0
+  var last = Head { gender: "", english: "" }, done = 0
   loop {
     if governed_case(@peek()) is some(case) {
-      @at += 1
-      gender = @noun_phrase(case)
+      @one_of(prepositions)
+      last = @noun_phrase(case)
     } else if done < cases.size {
-      gender = @noun_phrase(cases[done])
+      last = @noun_phrase(cases[done])
       done += 1
     } else {
       break
     }
   }
 
-  if @peek() == "," { @relative_clause(gender) }
+  if @peek() == "," { @relative_clause(last) }
 }
 
-fn Reader.relative_clause(edit self, gender: Str) {
-  @one_of(",")
+fn Reader.relative_clause(edit self, head: Head) {
+  @one_of(",=,")
   pronoun = @next()
-  pronouns = declension(gender).words().list()
+  german = declension(head.gender).words().list()
+  english = (if living.words().has(head.english) {
+    "who whom to-whom"
+  } else {
+    "which which to-which"
+  }).words().list()
 
   // "die" and "das" can each be a subject or an object, so either reading may be the right one.
   start = @at
-  var mistake = Mistake { word: pronoun, why: "doesn't agree with its noun" }
+  var mistake = Mistake { word: pronoun.german, why: "doesn't agree with its noun or its English" }
   for case in [nominative, accusative, dative] {
-    if pronoun != pronouns[case] { continue }
+    if pronoun.german != german[case] or pronoun.english != english[case] { continue }
     @at = start
     @rest_of_clause(case) catch e {
       mistake = e
@@ -138,17 +175,26 @@ fn Reader.relative_clause(edit self, gender: Str) {
 fn Reader.rest_of_clause(edit self, pronoun_case: Int) {
   @middle([nominative, accusative].filter(case => case != pronoun_case))
   @one_of(if pronoun_case == dative { ditransitives } else { transitives })
-  @one_of(",")
+  @one_of(",=,")
 }
 
-pub fn mark(text: Str) {
-  spaced = text.replace(",", " ,").replace(".", " .")
-  var reader = Reader { words: spaced.split(' ').map(word => "{word}") }
-  reader.one_of("Gestern Heute Leider Angeblich Neulich Natürlich Endlich")
-  reader.one_of("hat")
+fn words_and_marks(text: Str) -> List<Text> {
+  text.replace(",", " ,").replace(".", " .").split(' ').map(word => "{word}")
+}
+
+pub fn mark(german: Str, english: Str) {
+  (above, below) = (words_and_marks(german), words_and_marks(english))
+  if above.size != below.size { fail Mistake { word: "", why: "it isn't word for word" } }
+
+  var reader = Reader {
+    words: List.filled_by(above.size, at => Pair { german: above[at], english: below[at] }),
+  }
+
+  reader.one_of(adverbs)
+  reader.one_of("hat=has")
   reader.middle([nominative, accusative])
   reader.one_of(participles)
-  reader.one_of(".")
+  reader.one_of(".=.")
   if reader.at != reader.words.size { fail Mistake { word: reader.peek(), why: "after the end" } }
 }
 
@@ -156,23 +202,48 @@ pub fn is_english_for(english: Str, noun: Str) -> Bool {
   nouns.lines().any(line => line.words().has(noun) and line.words().last() == english)
 }
 
-test "the teacher passes good German" {
-  mark("Heute hat der Koch das Schwein, dem die Eule den Elefanten lieh, gekauft.")
+const good_german = "Heute hat der Koch hinter dem wackligen Sofa das Schwein, dem die Eule den Elefanten lieh, gegessen."
+
+const good_english =
+  "Today has the cook behind the wobbly sofa the pig, to-whom the owl the elephant lent, eaten."
+
+test "the teacher passes good German" { mark(good_german, good_english) }
+
+// Each translation is faithful, so that only the German is at fault.
+test "the teacher catches each kind of mistake" {
+  (german, english) = each(
+    ("den Schwein gekauft.", "the pig bought."),
+    ("den Elefant gekauft.", "the elephant bought."),
+    ("das tapferen Schwein gekauft.", "the brave pig bought."),
+    ("mit die Gans das Schwein gekauft.", "with the goose the pig bought."),
+    ("trotz des Sofa das Schwein gekauft.", "despite the sofa the pig bought."),
+    ("gekauft das Schwein.", "bought the pig."),
+    ("das Schwein, den die Eule suchte, gekauft.", "the pig, whom the owl sought, bought."),
+    (
+      "das Schwein, dem die Eule das Sofa suchte, gekauft.",
+      "the pig, to-whom the owl the sofa sought, bought.",
+    ),
+    ("das Schwein, das die Eule suchte gekauft.", "the pig, whom the owl sought bought."),
+    ("das Schwein, das die Eule gekauft, suchte.", "the pig, whom the owl bought, sought."),
+  )
+
+  expect mark("Heute hat der Koch {german}", "Today has the cook {english}") fails Mistake { .. }
 }
 
-test "the teacher catches each kind of mistake" {
-  expect mark(
-    each(
-      "Heute hat der Koch den Schwein gekauft.",
-      "Heute hat der Koch den Elefant gekauft.",
-      "Heute hat der Koch das tapferen Schwein gekauft.",
-      "Heute hat der Koch mit die Gans das Schwein gekauft.",
-      "Heute hat der Koch trotz des Sofa das Schwein gekauft.",
-      "Heute hat der Koch gekauft das Schwein.",
-      "Heute hat der Koch das Schwein, den die Eule suchte, gekauft.",
-      "Heute hat der Koch das Schwein, dem die Eule das Sofa suchte, gekauft.",
-      "Heute hat der Koch das Schwein, das die Eule suchte gekauft.",
-      "Heute hat der Koch das Schwein, das die Eule gekauft, suchte.",
-    )
-  ) fails Mistake { .. }
+test "the teacher catches a wrong translation of each kind of word" {
+  (right, wrong) = each(
+    ("Today", "Yesterday"),
+    ("has", "had"),
+    ("the cook", "a cook"),
+    ("behind", "before"),
+    ("wobbly", "precious"),
+    ("wobbly ", ""),
+    ("pig", "goose"),
+    ("to-whom", "whom"),
+    ("to-whom", "to-which"),
+    ("lent", "gave"),
+    ("eaten", "sold"),
+  )
+
+  expect mark(good_german, good_english.replace(right, wrong)) fails Mistake { .. }
 }
