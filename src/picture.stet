@@ -78,7 +78,7 @@ table load_at(depth: Int) -> smear.Load {
 }
 
 // From back to front. The routes come after everything solid, which would otherwise break them.
-fn Picture.marks(self, edit rng: random.Rng) -> List<Mark> {
+pub fn Picture.marks(self, edit rng: random.Rng) -> List<Mark> {
   // Only the stains go in front of the victims, who would otherwise drown.
   var marks = List<Mark>(), stains = List<Mark>()
   for index, run in @dashes {
