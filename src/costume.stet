@@ -4,15 +4,17 @@ import ./alphabet { Style }
 import ./art/bits
 import ./art/verbs
 import ./dice
-import ./geometry { Point, Pose, point }
+import ./geometry { Line, Point, Pose, point }
 import ./ink { Mark }
 import ./lexicon { Noun }
-import ./sketch { Part, Sketch }
+import ./sketch { Sketch }
 
 pub type Posture = sprinting | sprawling
 
 pub data Bit { noun: Noun, parts: Sketch }
-pub data Figure { body: Sketch, bits: List<Bit> }
+
+// `lettering` is what's on its nightshirt.
+pub data Figure { body: Sketch, lettering: List<Line>, bits: List<Bit> }
 
 // Where a stack of bits starts, and how far it leans from upright. The first peg is the head.
 type Peg { at: Point, lean: F64 }
@@ -45,7 +47,7 @@ pub fn dress(
   // It wears one bit of each victim, and nothing else.
   claim result.bits.map(bit => bit.noun) == victims
 
-  body = body_of(posture, label, pose, edit rng)
+  (body, lettering) = body_of(posture, label, pose, edit rng)
   var stacks = pegs(posture), heights = [0; 4], worn = List<Bit>()
   for noun in victims {
     // People lose their hats. Anything else goes on the lowest stack, and on the head last.
@@ -55,7 +57,7 @@ pub fn dress(
     worn.push(Bit { noun, parts: sketch.posed(stacks[chosen].stack(noun, edit rng), pose) })
   }
 
-  Figure { body, bits: worn }
+  Figure { body, lettering, bits: worn }
 }
 
 // Puts a bit on the peg, which then moves to the top of it.
@@ -66,38 +68,42 @@ fn Peg.stack(edit self, noun: Noun, edit rng: random.Rng) -> Sketch {
   sketch.posed(parts, pose)
 }
 
-fn body_of(posture: Posture, label: Str, pose: Pose, edit rng: random.Rng) -> Sketch {
+fn body_of(posture: Posture, label: Str, pose: Pose, edit rng: random.Rng) -> (Sketch, List<Line>) {
   (drawing, baseline, largest) = match posture {
     :sprinting => (verbs.sprinter, -13.4, 0.6)
     :sprawling => (verbs.casualty, -3.0, 0.27)
   }
 
   style = Style { scale: min(largest, 22.5 / Style { scale: 1 }.width(label)) }
-  letters =
-    style.write(label, point(0, baseline), edit rng).map(line => Part { finish: :line, line })
-  sketch.posed(sketch.read(drawing), pose)
-    + sketch.posed(letters, Pose { ..pose, is_mirrored: false })
+  letters = style.write(label, point(0, baseline), edit rng)
+  (sketch.posed(sketch.read(drawing), pose), Pose { ..pose, is_mirrored: false }.lines(letters))
 }
 
 pub fn Figure.posed(self, pose: Pose) -> Figure {
   Figure {
     body: sketch.posed(@body, pose),
+    lettering: pose.lines(@lettering),
     bits: @bits.map(bit => Bit { noun: bit.noun, parts: sketch.posed(bit.parts, pose) }),
   }
 }
 
 pub fn Figure.parts(self) -> Sketch { @body + @bits.flat_map(bit => bit.parts) }
 
-pub fn Figure.draw(self, edit marks: List<Mark>, edit rng: random.Rng) {
-  sketch.draw(edit marks, @body, :black, edit rng)
-  for bit in @bits {
-    sketch.draw(edit marks, bit.parts, :paint(bit.noun), edit rng)
+// From back to front. The nightshirts are lettered last, so that nothing lies on top of a word.
+pub fn draw(edit marks: List<Mark>, figures: [Figure], edit rng: random.Rng) {
+  for figure in figures {
+    sketch.draw(edit marks, figure.body, :black, edit rng)
+    for bit in figure.bits {
+      sketch.draw(edit marks, bit.parts, :paint(bit.noun), edit rng)
+    }
   }
+
+  for figure in figures { sketch.write(edit marks, figure.lettering, :black) }
 }
 
 test "a verb that has hit everything shows every color" {
   var rng = random.new(1), marks = List<Mark>()
-  dress(each(Posture.all), "gegessen", Noun.all, Pose { at: point(0, 0) }, edit rng)
-    .draw(edit marks, edit rng)
+  figure = dress(each(Posture.all), "gegessen", Noun.all, Pose { at: point(0, 0) }, edit rng)
+  draw(edit marks, [figure], edit rng)
   expect Noun.all.all(noun => marks.any(mark => mark.ink == :paint(noun)))
 }

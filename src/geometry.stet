@@ -62,6 +62,11 @@ pub fn Bounds.grown(self, by: F64) -> Bounds {
   Bounds { left: @left - by, top: @top - by, right: @right + by, bottom: @bottom + by }
 }
 
+pub fn Bounds.outline(self) -> Line {
+  start = point(@left, @top)
+  [start, point(@right, @top), point(@right, @bottom), point(@left, @bottom), start]
+}
+
 pub fn Bounds.overlaps(self, other: Bounds) -> Bool {
   @left <= other.right and other.left <= @right and @top <= other.bottom and other.top <= @bottom
 }

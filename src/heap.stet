@@ -82,7 +82,7 @@ pub fn Heap.placed(self, town: Street) -> Heap {
 }
 
 pub fn Heap.draw(self, edit marks: List<Mark>, edit rng: random.Rng) {
-  for arrival in @arrivals { arrival.figure.draw(edit marks, edit rng) }
+  costume.draw(edit marks, @arrivals.map(arrival => arrival.figure), edit rng)
 }
 
 pub fn period(town: Street) -> Sketch {

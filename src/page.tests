@@ -2,11 +2,13 @@
 // Drawing a page is slow, so each one is drawn once and then checked for every rule.
 import random
 import ./author
+import ./costume { Figure }
 import ./geometry { Line }
 import ./ink { Ink, Mark }
 import ./picture { Picture }
 import ./proofreader { Writing }
 import ./sentence
+import ./shape
 import ./street
 
 type Page { drawing: Picture, marks: List<Mark>, in_black: List<Writing>, in_pencil: List<Writing> }
@@ -58,9 +60,40 @@ fn Page.check_street(self) {
   }
 }
 
+// What's written on a figure, whose widest part is its nightshirt.
+fn Page.worn_by(self, figure: Figure) -> List<Writing> {
+  shirt = figure.body.max_by(part => geometry.bounds(part.line).width()) else panic("it has parts")
+  @in_black.filter(word => word.lines.all(line => line.all(at => shape.contains(shirt.line, at))))
+}
+
+// In the heap each verb wears its German, and nothing lies on top of that.
+fn Page.check_heap_shirts(self) {
+  verbs = @drawing.words.filter(word => word.role is :verb(_))
+  expect @drawing.pile.arrivals.size == verbs.size
+  for index, arrival in @drawing.pile.arrivals {
+    expect text_of(@worn_by(arrival.figure)) == verbs[index].german
+  }
+}
+
+// Until then it's only a question mark, and nothing else on the page names a verb.
+fn Page.check_suspense(self) {
+  for seen in @drawing.glimpses { expect text_of(@worn_by(seen.figure)) == "?" }
+
+  writing = (@in_black + @in_pencil).map(word => "{word.text.trim_chars(marks_after_a_word)}")
+  for word in @drawing.words {
+    if word.role is not :verb(_) { continue }
+    expect writing.count(text => text == word.german) == 2
+    expect writing.count(text => text == word.english) == 1
+  }
+}
+
+const marks_after_a_word = ascii_set(",.!?")
+
 fn inspect(nesting: author.Nesting, seed: Int) {
   page = Page(nesting, seed)
   page.check_street()
+  page.check_heap_shirts()
+  page.check_suspense()
 }
 
 test "a page keeps every rule, at every depth" {
@@ -72,4 +105,8 @@ test "a page keeps every rule, at every depth" {
 test "so does the page of any seed, with little nesting" (seed: Int) {
   set_time_limit(120s)
   inspect(seed.floor_mod(3), seed)
+}
+
+test "a verb's word is whole, though another verb's bits reach over its nightshirt" {
+  Page(7, 107).check_heap_shirts()
 }

@@ -3,6 +3,7 @@ import math { tau }
 import random
 import ./art/verbs
 import ./author
+import ./costume
 import ./dash { Dash }
 import ./geometry { Line, Point, Pose, point }
 import ./glimpse { Glimpse }
@@ -92,7 +93,7 @@ pub fn Picture.marks(self, edit rng: random.Rng) -> List<Mark> {
   for bed in beds(@town) { sketch.draw(edit marks, bed, :black, edit rng) }
   for each_victim in @victims { each_victim.draw(edit marks, edit rng) }
   marks += stains
-  for seen in @glimpses { seen.figure.draw(edit marks, edit rng) }
+  costume.draw(edit marks, @glimpses.map(seen => seen.figure), edit rng)
   sketch.draw(edit marks, heap.period(@town), :black, edit rng)
   @pile.draw(edit marks, edit rng)
   marks += Ink.black.marks(@noises)

@@ -81,6 +81,26 @@ pub fn draw(edit marks: List<Mark>, parts: Sketch, paint: Ink, edit rng: random.
   marks += near
 }
 
+// How far a marker's stroke and a fineliner's have to be from a letter's, so that their inks don't
+// touch even on a drawing that's been shrunk to fit its paper.
+const marker_clearance = 1.25
+const fineliner_clearance = 0.6
+
+// Writes in front of the marks that are already there, and cuts them back from every letter.
+pub fn write(edit marks: List<Mark>, writing: [Line], pen: Ink) {
+  area = geometry.bounds(writing.flat_map(line => line)).grown(marker_clearance)
+  var near = take_near(edit marks, area)
+  for line in writing {
+    box = geometry.bounds(line)
+    for mark in take_near(edit near, box.grown(marker_clearance)) {
+      room = box.grown(if mark.ink is :paint(_) { marker_clearance } else { fineliner_clearance })
+      near += mark.ink.marks(shape.clip(mark.line, room.outline(), :outside))
+    }
+  }
+
+  marks += near + pen.marks(writing)
+}
+
 fn hide_behind(edit marks: List<Mark>, cover: Line) {
   for mark in take_near(edit marks, geometry.bounds(cover)) {
     marks += mark.ink.marks(shape.clip(mark.line, cover, :outside))

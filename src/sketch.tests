@@ -33,5 +33,14 @@ test "a solid part hides the lines and the paint behind it" {
   expect is_wet_at(read(text), point(2, -2)) and not is_wet_at(read(text), point(10, -10))
 }
 
+test "writing cuts back the paint and the lines behind it, and no more" {
+  var marks = drawn("paint 0,0 20,0 20,20 0,20 z\nline 0,10 20,10")
+  write(edit marks, [[point(10, -14), point(10, -6)]], :pencil)
+  expect strokes_over(marks, :pencil, point(10, -10)) == 1
+  expect strokes_over(marks, each(Ink.black, Ink.paint(:frog)), point(10.2, -10)) == 0
+  expect strokes_over(marks, :black, point(11, -10)) == 1
+  expect strokes_over(marks, :paint(:frog), point(12.5, -10)) >= 1
+}
+
 expect read("eye 0,0 5,0\npaint 2 0,0 9,0").map(part => part.finish.name)
   == ["white", "line", "white", "line", "paint"]
