@@ -12,7 +12,7 @@ import ./street { Finish, Street }
 // A verb, and the nouns that are in its way.
 pub data Errand { verb: Verb, victims: List<Noun> }
 
-// `landing` is where its dash ends.
+// `landing` is where its dash ends, which is at the left end of its layer.
 pub data Arrival { verb: Verb, figure: Figure, landing: Point }
 
 // The arrivals are in the order of landing, and the origin is on the ground.
@@ -32,11 +32,16 @@ pub fn pile(in_landing_order: [Errand], edit rng: random.Rng) -> Heap {
   casualties = in_landing_order.size - 1
   while arrivals.size < casualties {
     count = layer_size(casualties - arrivals.size)
+    leftmost = arrivals.size
     for column in 0..count {
       x = (F64(column) - F64(count - 1) / 2) * casualty_spacing + dice.within(edit rng, 3)
       angle = dice.within(edit rng, if y == 0 { 0.02 } else { 0.11 })
       pose = Pose { at: point(x, y), angle, is_mirrored: arrivals.size % 2 == 1 }
-      arrivals.push(arrive(in_landing_order[arrivals.size], :sprawling, pose, edit rng))
+      var arrival = arrive(in_landing_order[arrivals.size], :sprawling, pose, edit rng)
+
+      // A layer's verbs all land at its left end, so that no line crosses a nightshirt.
+      if column > 0 { arrival.landing = arrivals[leftmost].landing }
+      arrivals.push(arrival)
     }
 
     y -= layer_height
@@ -94,8 +99,10 @@ test "no verb ends up under one that landed before it" (seed: Int) {
   order = Verb.all[..each(1..=11)]
   arrivals = pile(order.map(verb => Errand { verb, victims: [] }), edit rng).arrivals
   expect arrivals.map(arrival => arrival.verb) == order
+  heights = arrivals.map(arrival => sketch.bounds(arrival.figure.body).bottom)
   for at in 1..arrivals.size {
     expect arrivals[at].landing.y < arrivals[at - 1].landing.y + layer_height / 2
+    expect heights[at] < heights[at - 1] + layer_height / 2
   }
 }
 

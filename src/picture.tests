@@ -69,6 +69,36 @@ test "no verb runs over the words" (nesting: author.Nesting, seed: Int) {
   }
 }
 
+// A route's points are less than 2.5 apart, so a line that has none of them this close to a box
+// passes it with a pen's width to spare.
+fn keeps_off(run: Dash, lettering: [Line]) -> Bool {
+  box = geometry.bounds(lettering.flat_map(line => line)).grown(1.6)
+  not run.route.any(at => box.has(at))
+}
+
+fn check_routes_into_the_heap(drawing: Picture) {
+  for index, run in drawing.dashes {
+    expect drawing.pile.arrivals.all(arrival => keeps_off(run, arrival.figure.lettering))
+
+    // It ends on its own verb, or on one that lies beside it.
+    end = run.route[run.route.size - 1]
+    own = sketch.bounds(drawing.pile.arrivals[index].figure.body)
+    expect own.top < end.y < own.bottom
+    expect drawing.pile.arrivals.any(arrival => sketch.bounds(arrival.figure.body).has(end))
+  }
+}
+
+test "each route ends in the heap, and crosses none of the words there" (
+  nesting: author.Nesting,
+  seed: Int,
+) {
+  check_routes_into_the_heap(compose(nesting, seed))
+}
+
+test "not even on its way to the far side of a big heap" {
+  check_routes_into_the_heap(compose(10, 3))
+}
+
 test "a verb in mid-dash wears only what it has hit so far" (nesting: author.Nesting, seed: Int) {
   drawing = compose(nesting, seed)
   words = writing(drawing.town)
