@@ -59,13 +59,19 @@ fn catch_one(
     pose = Pose { at: run.route[at] + point(0, 8 * scale).turned(angle), scale, angle }
     figure = costume.dress(:sprinting, "?", run.victims_by(at), pose, edit rng)
     box = sketch.bounds(figure.parts())
-    if sky.row_with_room(box) is none { continue }
+    if sky.row_with_room(box) is none or is_crossed_out(figure, dashes) { continue }
 
     sky.taken.push(box)
     return Glimpse { dash: index, at, figure }
   }
 
   none
+}
+
+// The margin leaves room for a pen, even halfway between two of a route's points.
+fn is_crossed_out(figure: Figure, dashes: [Dash]) -> Bool {
+  box = geometry.bounds(figure.lettering.flat_map(line => line)).grown(1.6)
+  dashes.any(run => run.route.any(at => box.has(at)))
 }
 
 fn heading_at(run: Dash, at: Size) -> Point { (run.route[at + 3] - run.route[at]).unit() }

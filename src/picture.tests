@@ -110,6 +110,7 @@ test "a verb in mid-dash wears only what it has hit so far" (nesting: author.Nes
 
     box = sketch.bounds(seen.figure.parts())
     expect box.has(run.route[seen.at]) and not words.any(word => word.overlaps(box))
+    expect drawing.dashes.all(any_run => keeps_off(any_run, seen.figure.lettering))
   }
 }
 
