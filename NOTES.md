@@ -21,6 +21,7 @@
 - A relative clause is always on the last noun of the clause before it, and has a one-word verb in the simple past.
 - The main verb smears the most paint. Those nested three or more deep leave little more than one thin streak, and no stain on their victims, so that the page doesn't turn to mud.
 - A verb in mid-dash has a question mark on its nightshirt. Its word shows only in the heap.
-- The verbs in one layer of the heap all land at that layer's left end, so that no line crosses a nightshirt. Nothing lies on top of a nightshirt's word.
+- The verbs in one layer of the heap all land at that layer's left end, so that no line crosses a nightshirt.
+- Paint and lines are cut back from the letters, on the street and on the nightshirts.
 - Glimpses of a verb, stars and sound words are left out where there's no room for them. So is a glimpse whose question mark a route would cross.
 - The paper is the smallest from A4 to A1 that takes the drawing at four fifths of its size or more.

@@ -10,6 +10,7 @@ import ./proofreader { Writing }
 import ./sentence
 import ./shape
 import ./street
+import ./survey { Survey }
 
 type Page { drawing: Picture, marks: List<Mark>, in_black: List<Writing>, in_pencil: List<Writing> }
 
@@ -89,11 +90,36 @@ fn Page.check_suspense(self) {
 
 const marks_after_a_word = ascii_set(",.!?")
 
+// No other ink touches a letter of the sentence or of a nightshirt: no route, smear, drip or
+// figure.
+fn Page.check_words_are_clear(self) {
+  figures =
+    @drawing.glimpses.map(seen => seen.figure) + @drawing.pile.arrivals.map(one => one.figure)
+  words = @german() + @english() + figures.flat_map(figure => @worn_by(figure))
+  letters = words.flat_map(word => word.lines)
+  starts = Set.of(letters.map(line => (line[0].x.bits(), line[0].y.bits())))
+
+  // The pens are as wide on a drawing that's been shrunk.
+  scale = @drawing.paper().width / @drawing.town.width
+  fineliner = Ink.black.pen().width
+  for is_paint in [true, false] {
+    width = if is_paint { Ink.paint(:aunt).pen().width } else { fineliner }
+    writing = Survey(letters, (width + fineliner) / 2 / scale)
+    for mark in @marks {
+      is_letter = starts.has((mark.line[0].x.bits(), mark.line[0].y.bits()))
+      if is_letter or (mark.ink is :paint(_)) != is_paint { continue }
+      touch = geometry.subdivided(mark.line, 0.7).first_where(at => writing.is_near(at))
+      expect touch.map(at => "{mark.ink} at {at}") == none
+    }
+  }
+}
+
 fn inspect(nesting: author.Nesting, seed: Int) {
   page = Page(nesting, seed)
   page.check_street()
   page.check_heap_shirts()
   page.check_suspense()
+  page.check_words_are_clear()
 }
 
 test "a page keeps every rule, at every depth" {
@@ -109,4 +135,14 @@ test "so does the page of any seed, with little nesting" (seed: Int) {
 
 test "a verb's word is whole, though another verb's bits reach over its nightshirt" {
   Page(7, 107).check_heap_shirts()
+}
+
+test "the road's center line stops short of a row's first word" {
+  Page(1, 70).check_words_are_clear()
+}
+
+test "so does paint that comes over the curb" { Page(1, 12).check_words_are_clear() }
+
+test "a word that starts at a round number is read like any other" {
+  Page(0, -18).check_words_are_clear()
 }

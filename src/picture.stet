@@ -97,18 +97,21 @@ pub fn Picture.marks(self, edit rng: random.Rng) -> List<Mark> {
   sketch.draw(edit marks, heap.period(@town), :black, edit rng)
   @pile.draw(edit marks, edit rng)
   marks += Ink.black.marks(@noises)
-  marks += scenery.draw(@town, "seed {@seed}, nested {@dashes.size - 1}", edit rng)
+  scenery.draw(edit marks, @town, "seed {@seed}, nested {@dashes.size - 1}", edit rng)
   marks + Ink.pencil.marks(@dashes.map(each_dash => each_dash.route))
 }
 
 // The pens are as wide on any paper, so a drawing that's shrunk any further would clog up.
 const least_scale = 0.8
 
-pub fn Picture.plot(self) -> Plot {
-  paper = Paper.all.first_where(paper => paper.width >= @town.width * least_scale) else {
+pub fn Picture.paper(self) -> Paper {
+  Paper.all.first_where(paper => paper.width >= @town.width * least_scale) else {
     panic("the longest sentence fits the largest paper")
   }
+}
 
+pub fn Picture.plot(self) -> Plot {
+  paper = @paper()
   scale = paper.width / @town.width
   var sheet = Plot(paper), rng = random.stream(@seed, 2)
   phase = rng.float() * tau

@@ -64,9 +64,11 @@ fn Letter.leads_to(self, next: Letter) -> Bool {
     and next.fit.right.distance(@fit.right) < 0.25 * scale
 }
 
-fn cell_of(at: Point) -> (Int, Int) {
-  (at.x.floor().to_int() else panic("x is finite"), at.y.floor().to_int() else panic("y is finite"))
-}
+// A letter may start at a round number, where rounding could put it on either side of a cell's
+// edge.
+fn cell_of(at: Point) -> (Int, Int) { (cell(at.x + 0.123_457), cell(at.y + 0.123_457)) }
+
+fn cell(length: F64) -> Int { length.floor().to_int() else panic("it's finite") }
 
 fn letters_in(lines: [Line]) -> List<Letter> {
   var by_size = Map<Int, List<Int>>(), by_start = Map<(Int, Int), List<Int>>()

@@ -3,35 +3,35 @@ import random
 import ./alphabet { Style }
 import ./geometry { Line, Point, point }
 import ./ink { Ink, Mark }
+import ./sketch
 import ./street { Street, lane_half_width, road_depth }
 
 pub const title = "Wait for the Verb"
 
-pub fn draw(town: Street, signature: Str, edit rng: random.Rng) -> List<Mark> {
+pub fn draw(edit marks: List<Mark>, town: Street, signature: Str, edit rng: random.Rng) {
   heading = Style { scale: 0.42, slant: 0.2 }
   small = Style { scale: 0.19, slant: 0.2 }
   signed_at = point(town.right() - small.width(signature) / 2, town.height - 15)
-  Ink.black.marks(heading.write(title, point(town.width / 2, 20), edit rng))
-    + Ink.pencil.marks(small.write(signature, signed_at, edit rng))
-    + road(town)
-    + lettering(town, edit rng)
+  marks += Ink.black.marks(heading.write(title, point(town.width / 2, 20), edit rng))
+  marks += Ink.pencil.marks(small.write(signature, signed_at, edit rng))
+  marks += road(town)
+  for row in 0..town.rows.size { letter_row(edit marks, town, row, edit rng) }
 }
 
-fn lettering(town: Street, edit rng: random.Rng) -> List<Mark> {
-  var marks = List<Mark>()
+// The words go in front of the road's markings, and of any paint that comes over the curb.
+fn letter_row(edit marks: List<Mark>, town: Street, row: Size, edit rng: random.Rng) {
+  var german = List<Line>(), english = List<Line>()
   for place in town.places {
+    if place.row != row { continue }
     ground = town.ground_at(place)
     german_at = ground + point(0, street.german_baseline)
     english_at = ground + point(0, street.english_baseline)
-    marks += Ink.black.marks(
-      street.german_style.write(place.word.marked_german(), german_at, edit rng)
-    )
-    marks += Ink.pencil.marks(
-      street.english_style.write(place.word.marked_english(), english_at, edit rng)
-    )
+    german += street.german_style.write(place.word.marked_german(), german_at, edit rng)
+    english += street.english_style.write(place.word.marked_english(), english_at, edit rng)
   }
 
-  marks
+  sketch.write(edit marks, german, :black)
+  sketch.write(edit marks, english, :pencil)
 }
 
 // A point in the middle of the road, and how far it is to either curb.

@@ -89,7 +89,14 @@ const fineliner_clearance = 0.6
 // Writes in front of the marks that are already there, and cuts them back from every letter.
 pub fn write(edit marks: List<Mark>, writing: [Line], pen: Ink) {
   area = geometry.bounds(writing.flat_map(line => line)).grown(marker_clearance)
-  var near = take_near(edit marks, area)
+
+  // A long smear that only goes around the writing would be slow to try against every letter.
+  var near = List<Mark>()
+  for mark in take take_near(edit marks, area) {
+    is_clear = shape.clip(mark.line, area.outline(), :inside).is_empty()
+    if is_clear { marks.push(mark) } else { near.push(mark) }
+  }
+
   for line in writing {
     box = geometry.bounds(line)
     for mark in take_near(edit near, box.grown(marker_clearance)) {
