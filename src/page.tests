@@ -3,7 +3,10 @@
 import random
 import ./author
 import ./costume { Figure }
-import ./geometry { Line }
+import ./art/verbs
+import ./geometry { Bounds, Line, Point, Pose, point }
+import ./heap
+import ./sketch { Part, Sketch }
 import ./ink { Ink, Mark }
 import ./picture { Picture }
 import ./proofreader { Writing }
@@ -69,10 +72,10 @@ fn Page.worn_by(self, figure: Figure) -> List<Writing> {
 
 // In the heap each verb wears its German, and nothing lies on top of that.
 fn Page.check_heap_shirts(self) {
-  verbs = @drawing.words.filter(word => word.role is :verb(_))
-  expect @drawing.pile.arrivals.size == verbs.size
+  endings = @drawing.words.filter(word => word.role is :verb(_))
+  expect @drawing.pile.arrivals.size == endings.size
   for index, arrival in @drawing.pile.arrivals {
-    expect text_of(@worn_by(arrival.figure)) == verbs[index].german
+    expect text_of(@worn_by(arrival.figure)) == endings[index].german
   }
 }
 
@@ -114,12 +117,123 @@ fn Page.check_words_are_clear(self) {
   }
 }
 
+// A sketch that belongs on the page, and the ink of its washes.
+type Actor { parts: Sketch, paint: Ink }
+
+fn actors_of(figure: Figure) -> List<Actor> {
+  [Actor { parts: figure.body, paint: :black }]
+    + figure.bits.map(bit => Actor { parts: bit.parts, paint: :paint(bit.noun) })
+}
+
+// Everybody, from back to front.
+fn Page.cast(self) -> List<Actor> {
+  town = @drawing.town
+  beds = town.places.filter(place => place.word.role == :bed).map(place => {
+    sketch.posed(sketch.read(verbs.bed), Pose { at: town.ground_at(place) })
+  })
+
+  beds.map(parts => Actor { parts, paint: :black })
+    + @drawing.victims.map(one => Actor { parts: one.parts, paint: :paint(one.noun) })
+    + @drawing.glimpses.flat_map(seen => actors_of(seen.figure))
+    + [Actor { parts: heap.period(town), paint: :black }]
+    + @drawing.pile.arrivals.flat_map(arrival => actors_of(arrival.figure))
+}
+
+// An area that hides what's behind it.
+type Cover { edge: Line, box: Bounds }
+
+fn Cover.hides(self, at: Point) -> Bool { @box.has(at) and shape.contains(@edge, at) }
+
+fn covers_of(parts: [Part]) -> List<Cover> {
+  solid = parts.filter(part => part.finish.is_solid)
+  solid.map(part => Cover { edge: part.line, box: geometry.bounds(part.line) })
+}
+
+// The room around each word, in which other strokes may be cut back.
+fn Page.clearings(self) -> List<Cover> {
+  @in_black.map(word => Cover { edge: word.box.grown(1.3).outline(), box: word.box.grown(1.3) })
+}
+
+fn Page.survey(self, pen: Ink, reach: F64) -> Survey { Survey(lines_in(@marks, pen), reach) }
+
+// Every bed, noun, verb and bit is outlined wherever it isn't hidden, and so is the period. Each
+// noun and bit is washed in its owner's color.
+fn Page.check_figures(self) {
+  black = @survey(:black, 0.05)
+  var covers = @clearings()
+  for actor in reverse @cast() {
+    box = sketch.bounds(actor.parts)
+    var in_front = covers.filter(cover => cover.box.overlaps(box))
+    wet = grid(box).filter(at => {
+      sketch.is_wet_at(actor.parts, at) and not in_front.any(cover => cover.hides(at))
+    })
+
+    // A sliver may fall between two strokes.
+    nearby = lines_in(@marks, actor.paint).filter(line => line.any(at => box.grown(1).has(at)))
+    wash = Survey(nearby, actor.paint.pen().width / 2)
+    expect wet.count(at => not wash.is_near(at)) <= 3 + wet.size / 10
+
+    for part in reverse actor.parts {
+      showing = part.line.filter(at => not in_front.any(cover => cover.hides(at)))
+      expect showing.first_where(at => not black.is_near(at)) == none
+      in_front += covers_of([part])
+    }
+
+    covers += covers_of(actor.parts)
+  }
+}
+
+fn grid(box: Bounds) -> List<Point> {
+  (columns, rows) = (geometry.steps(box.width(), 1.5), geometry.steps(box.height(), 1.5))
+  List.filled_by(columns * rows, at => {
+    point(box.left + 1.5 * F64(at % columns), box.top + 1.5 * F64(at / columns))
+  })
+}
+
+// The title and the noises are there, and a curb runs above and below every word.
+fn Page.check_scenery(self) {
+  town = @drawing.town
+  title = @in_black.filter(word => word.box.bottom < town.rows[0].ceiling)
+  expect text_of(title) == "Wait for the Verb"
+
+  black = @survey(:black, 0.5)
+  expect @drawing.noises.size > 0 and @drawing.noises.all(line => black.is_near(line[0]))
+  for place in town.places {
+    expect black.is_near(town.ground_at(place))
+    expect black.is_near(town.ground_at(place) + point(0, street.road_depth))
+  }
+}
+
+// Each route is one stroke, and carries each victim's color all the way to the next one. Verbs that
+// are nested less than three deep rub it into that one too.
+fn Page.check_dashes(self) {
+  covers = @clearings() + @cast().flat_map(actor => covers_of(actor.parts))
+  for run in @drawing.dashes { expect @marks.has(Mark { ink: :pencil, line: run.route }) }
+
+  for owner in @drawing.victims {
+    paint = @survey(:paint(owner.noun), 0.05)
+    for depth, run in @drawing.dashes.reversed() {
+      index = run.hits.find_where(hit => hit.noun == owner.noun) else continue
+      next = run.hits.get(index + 1)?.at
+      leg = run.route[run.hits[index].at..(next else run.route.size)]
+      bare = leg.filter(at => not paint.is_near(at))
+      expect bare.first_where(at => not covers.any(cover => cover.hides(at))) == none
+      if next is some(at) and depth < 3 {
+        expect paint.is_near(run.route[at]) or paint.is_near(run.route[at + 1])
+      }
+    }
+  }
+}
+
 fn inspect(nesting: author.Nesting, seed: Int) {
   page = Page(nesting, seed)
   page.check_street()
   page.check_heap_shirts()
   page.check_suspense()
   page.check_words_are_clear()
+  page.check_figures()
+  page.check_scenery()
+  page.check_dashes()
 }
 
 test "a page keeps every rule, at every depth" {
