@@ -2,7 +2,9 @@
 // Drawing a page is slow, so each one is drawn once and then checked for every rule.
 import random
 import ./author
-import ./costume { Figure }
+import ./costume { Bit, Figure }
+import ./dash { Dash }
+import ./lexicon { Noun }
 import ./art/verbs
 import ./geometry { Bounds, Line, Point, Pose, point }
 import ./heap
@@ -225,6 +227,64 @@ fn Page.check_dashes(self) {
   }
 }
 
+// A stretch of a route from one hit to the next, and the nouns that its verb has hit by then.
+type Leg { line: Line, nouns: List<Noun> }
+
+fn legs_of(run: Dash) -> List<Leg> {
+  List.filled_by(run.hits.size, index => {
+    end = run.hits.get(index + 1)?.at else (run.route.size - 1)
+    Leg {
+      line: geometry.simplified(run.route[run.hits[index].at..end + 1], 0.1),
+      nouns: run.hits[..index + 1].map(hit => hit.noun),
+    }
+  })
+}
+
+// The bits of this noun that are worn by verbs that have already hit it.
+fn Page.trophies(self, noun: Noun) -> List<Bounds> {
+  dashes = @drawing.dashes
+  var worn = List<Bit>()
+  for seen in @drawing.glimpses {
+    has_hit = dashes[seen.dash].hits.any(hit => hit.noun == noun and hit.at <= seen.at)
+    if has_hit { worn += seen.figure.bits }
+  }
+
+  for index, arrival in @drawing.pile.arrivals {
+    if dashes[index].hits.any(hit => hit.noun == noun) { worn += arrival.figure.bits }
+  }
+
+  worn.filter(bit => bit.noun == noun).map(bit => sketch.bounds(bit.parts).grown(0.4))
+}
+
+// Each color is only on its owner, in the owner's puddle and splashes, on a bit that was knocked
+// off it, or beside a route whose verb has hit it. That goes for the whole length of every stroke.
+fn Page.check_colors(self) {
+  legs = @drawing.dashes.flat_map(legs_of)
+  routes = Survey(legs.map(leg => leg.line), 5.1)
+  for mark in @marks {
+    if mark.ink is :paint(noun) { expect @drawing.victims.any(owner => owner.noun == noun) }
+  }
+
+  for owner in @drawing.victims {
+    body = sketch.bounds(owner.parts)
+    (x, y) = (owner.foot.x, owner.foot.y)
+    puddle = Bounds { left: x - 14, top: y - 0.4, right: x + 14, bottom: y + 2.6 }
+    areas = @trophies(owner.noun) + [body.grown(0.4), puddle]
+    is_wet = legs.map(leg => leg.nouns.has(owner.noun))
+    for line in lines_in(@marks, :paint(owner.noun)) {
+      stray = geometry.subdivided(line, 2).first_where(at => {
+        // Splashes fly on, and never back toward the verb that's coming.
+        is_splash = at.x > body.center().x and at.distance(body.center()) <= 29
+        not (is_splash
+          or areas.any(area => area.has(at))
+          or routes.is_near_one(at, leg => is_wet[leg]))
+      })
+
+      expect stray.map(at => "{owner.noun} at {at}") == none
+    }
+  }
+}
+
 fn inspect(nesting: author.Nesting, seed: Int) {
   page = Page(nesting, seed)
   page.check_street()
@@ -234,6 +294,7 @@ fn inspect(nesting: author.Nesting, seed: Int) {
   page.check_figures()
   page.check_scenery()
   page.check_dashes()
+  page.check_colors()
 }
 
 test "a page keeps every rule, at every depth" {
