@@ -107,3 +107,12 @@ test "a verb that has hit everything shows every color" {
   draw(edit marks, [figure], edit rng)
   expect Noun.all.all(noun => marks.any(mark => mark.ink == :paint(noun)))
 }
+
+test "each bit is drawn as its own noun's" {
+  var rng = random.new(1)
+  for bit in dress(each(Posture.all), "?", Noun.all, Pose { at: point(0, 0) }, edit rng).bits {
+    own = sketch.read(bits.drawing_of(bit.noun))
+    expect bit.parts.map(part => (part.finish, part.line.size))
+      == own.map(part => (part.finish, part.line.size))
+  }
+}

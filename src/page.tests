@@ -11,6 +11,7 @@ import ./heap
 import ./sketch { Part, Sketch }
 import ./ink { Ink, Mark }
 import ./picture { Picture }
+import ./portraits
 import ./proofreader { Writing }
 import ./sentence
 import ./shape
@@ -192,6 +193,17 @@ fn grid(box: Bounds) -> List<Point> {
   })
 }
 
+// Each noun on the road has a figure above it that looks like that noun.
+fn Page.check_likenesses(self) {
+  german = @german()
+  places = @drawing.town.places
+  expect @drawing.victims.size == places.count(place => place.word.role is :noun(_))
+  for one in @drawing.victims {
+    name = portraits.name_of_figure(one.parts, @drawing.town.ground_at(places[one.place]))
+    expect german[one.place].text.starts_with(name) and one.noun.plain == name
+  }
+}
+
 // The title and the noises are there, and a curb runs above and below every word.
 fn Page.check_scenery(self) {
   town = @drawing.town
@@ -292,6 +304,7 @@ fn inspect(nesting: author.Nesting, seed: Int) {
   page.check_suspense()
   page.check_words_are_clear()
   page.check_figures()
+  page.check_likenesses()
   page.check_scenery()
   page.check_dashes()
   page.check_colors()
