@@ -1,5 +1,6 @@
 // These tests run the real main on a simulated machine.
 import server/scenarios { CommandResult, read_file, run_command }
+import ./teacher
 
 fn with_tool(scene: fn()) { scenarios.run(main, autostart: false, scene) }
 
@@ -12,6 +13,17 @@ test "a seed gives the same drawing, printed or saved, and its sentence goes to 
     expect run_command("-s 7 -n 0 -o verb.svg") == CommandResult { stderr: printed.stderr }
     expect read_file("verb.svg") == printed.stdout
     expect run_command("-s 8 -n 0").stdout != printed.stdout
+  })
+}
+
+test "what's printed is that seed's drawing with two nested clauses, and its own sentence"
+    with scenarios {
+  with_tool(() => {
+    printed = run_command("--seed 11")
+    [german, english, _] = printed.stderr.lines() else panic("there are three lines")
+    teacher.mark(german, english)
+    expect german == sentence.german(sentence.words(author.make_up(2, 11)))
+    expect printed.stdout == picture.compose(2, 11).svg()
   })
 }
 

@@ -334,3 +334,49 @@ test "so does paint that comes over the curb" { Page(1, 12).check_words_are_clea
 test "a word that starts at a round number is read like any other" {
   Page(0, -18).check_words_are_clear()
 }
+
+// One layer of an SVG, read back from its text.
+type Layer { tag: Text, lines: List<Line> = [] }
+
+fn layers_of(svg: Str) -> List<Layer> {
+  var layers = List<Layer>()
+  for row in svg.lines() {
+    if row.starts_with("<g ") { layers.push(Layer { tag: row }) }
+    path = row.strip_prefix(`<path d="M`)?.strip_suffix(`"/>`) else continue
+    layers[layers.size - 1].lines.push(path.split('L').map(pair => {
+      [some(x), some(y)] = pair.words().map(word => word.to_float()) else panic("a point is x y")
+      point(x, y)
+    }))
+  }
+
+  layers
+}
+
+fn length(line: Line) -> F64 {
+  List.filled_by(line.size - 1, at => line[at].distance(line[at + 1])).sum()
+}
+
+// The other checks look at the page before it's bent over its hills and scaled to its paper.
+test "the SVG has every stroke of the page and no other, each in its own ink's layer" {
+  set_time_limit(120s)
+  page = Page(each(0, 2, 10), 5)
+  layers = layers_of(page.drawing.svg())
+  scale = page.drawing.paper().width / page.drawing.town.width
+  expect layers.size == page.drawing.victims.size + 2
+  expect layers.sum(layer => layer.lines.size) == page.marks.size
+  for pen in Set.of(page.marks.map(mark => mark.ink)) {
+    [layer] = layers.filter(layer => layer.tag.contains(" stroke=\"{pen.pen().hex}\""))
+      else panic("an ink has one layer")
+
+    drawn = lines_in(page.marks, pen)
+    expect layer.lines.size == drawn.size
+    for index, line in layer.lines {
+      (saved, flat) = (line.map(at => at / scale), drawn[index])
+      for moved in [saved[0] - flat[0], saved[saved.size - 1] - flat[flat.size - 1]] {
+        expect moved.x.abs() < 0.12 and moved.y.abs() < 3.72
+      }
+
+      expect length(saved).is_near(length(flat), 0.15 + 0.15 * length(flat))
+    }
+  }
+}

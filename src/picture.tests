@@ -29,6 +29,8 @@ test "each verb runs from its own bed, through every noun of its clause, to its 
     run = drawing.dashes[nesting - depth]
     arrival = drawing.pile.arrivals[nesting - depth]
     expect arrival.verb == clause.verb
+    openings = if depth == 0 { "hat" } else { "der die das den dem" }
+    expect openings.words().has(beds[depth].word.german)
     expect run.route[0].distance(drawing.town.ground_at(beds[depth])) < 8
     expect run.route.last() == arrival.landing
     expect every at in 1..run.route.size { run.route[at - 1].distance(run.route[at]) < 2.5 }
@@ -186,3 +188,18 @@ test "the routes and their smears keep clear of the paper's edge" (
 test "so does a verb that swings wide around the right bend" {
   expect is_clear_of_the_edge(compose(9, 8))
 }
+
+test "the paper is the smallest that takes the drawing at four fifths of its size" {
+  drawing = compose(0, 1)
+  (width, paper) = each(
+    (262.0, Paper.a4),
+    (263.0, Paper.a3),
+    (371.0, Paper.a3),
+    (372.0, Paper.a2),
+    (526.0, Paper.a1),
+  )
+
+  expect Picture { ..drawing, town: Street { ..drawing.town, width } }.paper() == paper
+}
+
+expect [0, 1, 2, 3, 10].map(load_at) == [smear.Load.full, :light, :light, :faint, :faint]

@@ -25,3 +25,15 @@ test "each color is carried from its owner into the next victim, and drawn besid
     }
   }
 }
+
+test "a lighter load leaves less paint, and the faintest leaves no stain" (seed: Int) {
+  var rng = random.new(seed)
+  hits = List.filled_by(8, index => Hit { noun: Noun.all[index], at: 100 + 200 * index })
+  full = along(hits, 2000, :full, edit rng)
+  light = along(hits, 2000, :light, edit rng)
+  faint = along(hits, 2000, :faint, edit rng)
+  expect amount(full) > amount(light) > amount(faint)
+  expect faint.all(smear => smear.manner != :stain)
+}
+
+fn amount(smears: [Smear]) -> Int { smears.sum(smear => smear.to - smear.from) }
