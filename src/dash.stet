@@ -4,6 +4,7 @@ import ./dice
 import ./geometry { Knot, Line, Point, mix, point }
 import ./lexicon { Noun }
 import ./pratfall { Pratfall, corner, looped, step }
+import ./sketch
 import ./street { Place, Street }
 import ./victim { Victim }
 
@@ -18,6 +19,10 @@ pub data Dash { route: Line, hits: List<Hit>, knocks: List<Knock> }
 pub fn Dash.victims_by(self, reached: Int) -> List<Noun> {
   claim every noun in result {
     any hit in @hits { hit.noun == noun and hit.at <= reached }
+  }
+
+  claim every hit in @hits {
+    if hit.at <= reached { result.has(hit.noun) }
   }
 
   @hits.filter(hit => hit.at <= reached).map(hit => hit.noun)
@@ -36,6 +41,21 @@ pub fn run(
   track: F64,
   edit rng: random.Rng,
 ) -> Dash {
+  // It hits each victim in turn, at a point of its route that's in that victim's paint.
+  claim result.hits.size == victims.size
+  claim every index, hit in result.hits {
+    hit.noun == victims[index].noun
+      and hit.at < result.route.size
+      and sketch.is_wet_at(victims[index].parts, result.route[hit.at])
+  }
+
+  claim every index in 1..result.hits.size { result.hits[index - 1].at <= result.hits[index].at }
+
+  // It goes from the bed to the landing.
+  claim result.route.size >= 1
+  claim identical(result.route[0], town.ground_at(bed) + mattress)
+  claim identical(result.route[result.route.size - 1], landing)
+
   dash = Dash { route: [town.ground_at(bed) + mattress], hits: [], knocks: [] }
   var runner = Runner { dash, row: bed.row, track }
   for each_victim in victims {
@@ -65,6 +85,12 @@ fn Runner.go_to(
   how: Pratfall,
   edit rng: random.Rng,
 ) {
+  // The route only grows, and now ends at the goal.
+  claim @dash.hits == old @dash.hits
+  claim @dash.route.size >= old @dash.route.size and @dash.route.size >= 1
+  claim every at, point in old @dash.route { identical(@dash.route[at], point) }
+  claim identical(@dash.route[@dash.route.size - 1], goal)
+
   while @row < row {
     @follow(way_down(town, @row, @here(), @track, edit rng))
     @row += 1

@@ -104,6 +104,9 @@ pub data Knot { at: Point, is_corner: Bool = false }
 
 // A curve through every knot, with points about `step` apart. It's straight between two corners.
 pub fn curve(knots: [Knot], step: F64, is_closed: Bool = false) -> Line {
+  claim result.size >= knots.size >= 1
+  claim if not is_closed { identical(result[result.size - 1], knots[knots.size - 1].at) }
+
   var line: Line = [knots[0].at]
   for index in 0..if is_closed { knots.size } else { knots.size - 1 } {
     next = (index + 1) % knots.size

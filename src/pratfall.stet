@@ -15,6 +15,8 @@ pub data Leg { line: Line, knocks: List<Point> = [] }
 
 // Goes from left to right, in the air above a row.
 pub fn leg(pratfall: Pratfall, from: Point, to: Point, row: Row, edit rng: random.Rng) -> Leg {
+  claim result.line.size >= 2 and identical(result.line[result.line.size - 1], to)
+
   floor = row.ground - 1.2
   roof = row.ceiling + street.lane_half_width
   start = corner(from)
@@ -76,6 +78,9 @@ fn along(from: Point, to: Point, share: F64, y: F64) -> Point {
 
 // Puts a loop in a line, `share` of the way along and to its left. The line's ends don't move.
 pub fn looped(line: Line, share: F64, radius: F64) -> Line {
+  claim result.size >= line.size and line.size >= 1
+  claim identical(result[result.size - 1], line[line.size - 1])
+
   middle = (share * F64(line.size - 1)).round().to_int() else panic("a share is from 0 to 1")
   reach = geometry.steps(1.5 * radius, step)
   first = max(middle - reach, 0)

@@ -56,6 +56,8 @@ pub fn line_up(town: Street, edit rng: random.Rng) -> List<Victim> {
 
 // A random point of its paint, which tends to be near its middle.
 pub fn Victim.wet_spot(self, edit rng: random.Rng) -> Point {
+  claim sketch.is_wet_at(@parts, result)
+
   middle = sketch.bounds(@parts).center()
   one = @any_wet_spot(edit rng)
   other = @any_wet_spot(edit rng)
