@@ -18,6 +18,16 @@ type Author {
 }
 
 pub fn make_up(nesting: Nesting, seed: Int) -> List<Clause> {
+  claim result.size == nesting + 1
+
+  // Each pronoun stands for the noun that's just before it.
+  claim every depth in 1..result.size {
+    before = result[depth - 1].phrases
+    before.size >= 1
+      and result[depth].opening is :pronoun(noun, _)
+      and noun == before[before.size - 1].noun
+  }
+
   var rng = random.new(seed)
   nouns = shuffled(edit rng, Noun.all)
   verbs = shuffled(edit rng, Verb.all)

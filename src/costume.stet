@@ -16,6 +16,8 @@ pub data Bit { noun: Noun, parts: Sketch }
 // `lettering` is what's on its nightshirt.
 pub data Figure { body: Sketch, lettering: List<Line>, bits: List<Bit> }
 
+pub spec fn Figure.worn(self) -> [Noun] { @bits.map(bit => bit.noun) }
+
 // Where a stack of bits starts, and how far it leans from upright. The first peg is the head.
 type Peg { at: Point, lean: F64 }
 
@@ -45,7 +47,7 @@ pub fn dress(
   edit rng: random.Rng,
 ) -> Figure {
   // It wears one bit of each victim, and nothing else.
-  claim result.bits.map(bit => bit.noun) == victims
+  claim result.worn() == victims
 
   (body, lettering) = body_of(posture, label, pose, edit rng)
   var stacks = pegs(posture), heights = [0; 4], worn = List<Bit>()

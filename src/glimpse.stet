@@ -10,10 +10,18 @@ import ./sky { Sky }
 // `dash` is a position among the dashes, and `at` is a point of that one's route.
 pub data Glimpse { dash: Size, at: Size, figure: Figure }
 
+// It wears a bit of everything that it has hit so far, and of nothing else.
+pub spec fn Glimpse.is_true_to(self, dashes: [Dash]) -> Bool {
+  @dash < dashes.size
+    and @figure.worn() == dashes[@dash].hits.filter(hit => hit.at <= @at).map(hit => hit.noun)
+}
+
 const scale = 0.56
 
 // Shows each verb just out of bed, and the main verb once more in each row, wherever there's room.
 pub fn catch_all(dashes: [Dash], edit sky: Sky, edit rng: random.Rng) -> List<Glimpse> {
+  claim every seen in result { seen.is_true_to(dashes) }
+
   var all = List<Glimpse>()
   for index, run in dashes {
     if catch_one(dashes, index, 0, run.hits[0].at, none, edit sky, edit rng) is some(seen) {
@@ -41,6 +49,8 @@ fn catch_one(
   edit sky: Sky,
   edit rng: random.Rng,
 ) -> Glimpse? {
+  claim if result is some(seen) { seen.is_true_to(dashes) }
+
   run = dashes[index]
   var moments = List<(Int, Size)>()
   for at in from..to by 5 {

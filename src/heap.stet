@@ -28,6 +28,13 @@ const period_room = 5.0
 pub fn pile(in_landing_order: [Errand], edit rng: random.Rng) -> Heap {
   require in_landing_order.size >= 1
 
+  // The verbs arrive in order, each wearing a bit of every one of its own victims.
+  claim result.arrivals.size == in_landing_order.size
+  claim every index, arrival in result.arrivals {
+    arrival.verb == in_landing_order[index].verb
+      and arrival.figure.worn() == in_landing_order[index].victims
+  }
+
   var arrivals = List<Arrival>(), y = 0.0
   casualties = in_landing_order.size - 1
   while arrivals.size < casualties {
@@ -76,6 +83,12 @@ pub fn Heap.room(self) -> Finish {
 
 // Moves the heap to the end of the street.
 pub fn Heap.placed(self, town: Street) -> Heap {
+  claim result.arrivals.size == @arrivals.size
+  claim every index, arrival in result.arrivals {
+    arrival.verb == @arrivals[index].verb
+      and arrival.figure.worn() == @arrivals[index].figure.worn()
+  }
+
   pose = Pose { at: town.end() - point(period_room + @bounds().right, 0) }
   Heap {
     arrivals: @arrivals.map(arrival => Arrival {

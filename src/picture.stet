@@ -32,6 +32,18 @@ pub data Picture {
 }
 
 pub fn compose(nesting: author.Nesting, seed: Int) -> Picture {
+  // The verbs land innermost first, each wearing a bit of every noun of its clause and no other.
+  spec story = author.make_up(nesting, seed)
+  claim result.pile.arrivals.size == nesting + 1
+  claim every depth, clause in story {
+    arrival = result.pile.arrivals[nesting - depth]
+    arrival.verb == clause.verb
+      and arrival.figure.worn()
+        == story[depth..].flat_map(inner => inner.phrases.map(phrase => phrase.noun))
+  }
+
+  claim every seen in result.glimpses { seen.is_true_to(result.dashes) }
+
   clauses = author.make_up(nesting, seed)
   words = sentence.words(clauses)
   var rng = random.stream(seed, 1)

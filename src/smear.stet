@@ -43,6 +43,14 @@ pub fn along(hits: [Hit], end: Size, load: Load, edit rng: random.Rng) -> List<S
     any hit in hits { hit.noun == smear.noun and hit.at <= smear.from }
   }
 
+  // Each color is carried all the way to the next victim, and the last one to the end.
+  claim every index, hit in hits {
+    next = if index + 1 < hits.size { hits[index + 1].at } else { end }
+    any smear in result {
+      smear.noun == hit.noun and smear.from == hit.at and smear.to == next
+    }
+  }
+
   var all = List<Smear>()
   for index, hit in hits {
     stops = hits[index + 1..].map(later => Int(later.at)) + [end]
@@ -56,6 +64,7 @@ pub fn along(hits: [Hit], end: Size, load: Load, edit rng: random.Rng) -> List<S
 // From the hit to the `next` one, or to the end if there's no other.
 fn while_wet(hit: Hit, next: Int, end: Int, load: Load, edit rng: random.Rng) -> List<Smear> {
   claim every smear in result { smear.noun == hit.noun and hit.at <= smear.from }
+  claim result.size >= 1 and result[0].from == hit.at and result[0].to == next
 
   noun = hit.noun
   var all: List<Smear> = [Smear { noun, from: hit.at, to: next, manner: :streak(0) }]
@@ -109,6 +118,7 @@ fn while_drying(
 
 pub fn Smear.mark(self, route: Line) -> Mark {
   require 0 <= @from < @to < route.size
+  claim result.ink == :paint(@noun) and result.line.size == @to - @from + 1
 
   var line = Line()
   for index in @from..=@to {
