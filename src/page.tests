@@ -335,6 +335,10 @@ test "a word that starts at a round number is read like any other" {
   Page(0, -18).check_words_are_clear()
 }
 
+test "stray strokes and specks in the heap aren't read as letters" {
+  Page(each(4, 5), 1109).check_heap_shirts()
+}
+
 // One layer of an SVG, read back from its text.
 type Layer { tag: Text, lines: List<Line> = [] }
 

@@ -82,8 +82,10 @@ fn letters_in(lines: [Line]) -> List<Letter> {
     candidates = by_size.get(model.lines[0].size) else continue
     for first in candidates {
       fit = fit_of(model.lines[0], lines[first])
-      is_upright = fit.right.x > fit.right.y.abs() / 2
-      if used.has(first) or not is_upright or not fit.lays(model.lines[0], lines[first]) {
+
+      // A speck that's left over from clipping would fit any letter, at a small enough scale.
+      is_legible = fit.right.x > max(0.05, fit.right.y.abs() / 2)
+      if used.has(first) or not is_legible or not fit.lays(model.lines[0], lines[first]) {
         continue
       }
 
@@ -100,7 +102,7 @@ fn letters_in(lines: [Line]) -> List<Letter> {
         lines: strokes.map(index => lines[index]),
       }
 
-      if model.is_bare() and not found.any(other => letter.belongs_with(other)) { continue }
+      if model.is_bare() and not letter.belongs_among(found) { continue }
       used.extend(strokes)
       found.push(letter)
     }
@@ -109,8 +111,12 @@ fn letters_in(lines: [Line]) -> List<Letter> {
   found
 }
 
-fn Letter.belongs_with(self, other: Letter) -> Bool {
-  other.lines.sum(line => line.size) > 2 and (@leads_to(other) or other.leads_to(self))
+// A straight stroke is an I only beside a capital, and a hyphen only inside a word or as a minus.
+fn Letter.belongs_among(self, others: [Letter]) -> Bool {
+  before = others.first_where(other => other.leads_to(self))?.letter else ' '
+  after = others.first_where(other => @leads_to(other))?.letter else ' '
+  if @letter == '-' { return after.is_digit() or (before != ' ' and after != ' ') }
+  before is 'A'..='Z' or after is 'A'..='Z'
 }
 
 // A bold letter is written twice.
@@ -158,6 +164,7 @@ test "it doesn't read a letter that's cut short or mirrored, or take hatching fo
   mirror = geometry.Pose { at: point(0, 0), is_mirrored: true }
   expect read(mirror.lines(lines)).is_empty()
   expect read([[point(0, 0), point(4, 0)], [point(6, 0), point(10, 0)]]).is_empty()
+  expect read([[point(5, 5), point(5, 5.000_000_001)]]).is_empty()
 
   _ = lines[lines.size - 1].pop()
   expect read(lines).map(word => word.text) == ["Gan"]
