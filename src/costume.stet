@@ -4,7 +4,7 @@ import ./alphabet { Style }
 import ./art/bits
 import ./art/verbs
 import ./dice
-import ./geometry { Line, Point, Pose, point }
+import ./geometry { Bounds, Line, Point, Pose, point }
 import ./ink { Mark }
 import ./lexicon { Noun }
 import ./sketch { Sketch }
@@ -87,6 +87,11 @@ pub fn Figure.posed(self, pose: Pose) -> Figure {
     lettering: pose.lines(@lettering),
     bits: @bits.map(bit => Bit { noun: bit.noun, parts: sketch.posed(bit.parts, pose) }),
   }
+}
+
+// A route that has no point in this box passes the lettering with a pen's width to spare.
+pub fn Figure.room_for_word(self) -> Bounds {
+  geometry.bounds(@lettering.flat_map(line => line)).grown(1.6)
 }
 
 pub fn Figure.parts(self) -> Sketch { @body + @bits.flat_map(bit => bit.parts) }

@@ -1,7 +1,7 @@
 // A verb's dash: one line from its bed, through every noun that's in its way, to the heap.
 import random
 import ./dice
-import ./geometry { Knot, Line, Point, mix, point }
+import ./geometry { Bounds, Knot, Line, Point, mix, point }
 import ./lexicon { Noun }
 import ./pratfall { Pratfall, corner, looped, step }
 import ./sketch
@@ -33,11 +33,13 @@ type Runner { dash: Dash, row: Size, track: F64, pratfalls: List<Pratfall> = [] 
 const mattress = Point { x: -1, y: -7 }
 
 // `track` is from 0 to 1, and keeps the verbs apart where they all take the same way down.
+// `words` are the places in the heap that it has to keep off as it flies in.
 pub fn run(
   town: Street,
   bed: Place,
   victims: [Victim],
   landing: Point,
+  words: [Bounds],
   track: F64,
   edit rng: random.Rng,
 ) -> Dash {
@@ -60,12 +62,12 @@ pub fn run(
   var runner = Runner { dash, row: bed.row, track }
   for each_victim in victims {
     how = runner.next_pratfall(edit rng)
-    runner.go_to(town, each_victim.row, each_victim.wet_spot(edit rng), how, edit rng)
+    runner.go_to(town, each_victim.row, each_victim.wet_spot(edit rng), how, [], edit rng)
     runner.dash.hits.push(Hit { noun: each_victim.noun, at: runner.dash.route.size - 1 })
   }
 
   // It flies in, since a skid would scribble over those who are already lying there.
-  runner.go_to(town, town.rows.size - 1, landing, :somersault, edit rng)
+  runner.go_to(town, town.rows.size - 1, landing, :somersault, words, edit rng)
   runner.dash
 }
 
@@ -83,6 +85,7 @@ fn Runner.go_to(
   row: Size,
   goal: Point,
   how: Pratfall,
+  keep_off: [Bounds],
   edit rng: random.Rng,
 ) {
   // The route only grows, and now ends at the goal.
@@ -96,9 +99,26 @@ fn Runner.go_to(
     @row += 1
   }
 
-  leg = pratfall.leg(how, @here(), goal, town.rows[row], edit rng)
+  leg = clear_leg(how, @here(), goal, town.rows[row], keep_off, edit rng)
   @follow(leg.line)
   for at in leg.knocks { @dash.knocks.push(Knock { pratfall: how, at }) }
+}
+
+// Now and then a loop swings past the goal, and the leg is made again.
+fn clear_leg(
+  how: Pratfall,
+  from: Point,
+  to: Point,
+  row: street.Row,
+  keep_off: [Bounds],
+  edit rng: random.Rng,
+) -> pratfall.Leg {
+  for _ in 0..100 {
+    leg = pratfall.leg(how, from, to, row, edit rng)
+    if not keep_off.any(box => leg.line.any(at => box.has(at))) { return leg }
+  }
+
+  panic("a landing is clear of the words, and so is nearly every way to it")
 }
 
 // A verb leaps out of bed, and then has each pratfall in a random order before it repeats any.

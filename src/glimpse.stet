@@ -78,9 +78,8 @@ fn catch_one(
   none
 }
 
-// The margin leaves room for a pen, even halfway between two of a route's points.
 fn is_crossed_out(figure: Figure, dashes: [Dash]) -> Bool {
-  box = geometry.bounds(figure.lettering.flat_map(line => line)).grown(1.6)
+  box = figure.room_for_word()
   dashes.any(run => run.route.any(at => box.has(at)))
 }
 

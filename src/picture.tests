@@ -101,6 +101,10 @@ test "not even on its way to the far side of a big heap" {
   check_routes_into_the_heap(compose(10, 3))
 }
 
+test "nor in a last somersault that swings past its landing" {
+  check_routes_into_the_heap(compose(2, each(1019, 2528)))
+}
+
 test "a verb in mid-dash wears only what it has hit so far" (nesting: author.Nesting, seed: Int) {
   drawing = compose(nesting, seed)
   words = writing(drawing.town)
