@@ -3,6 +3,7 @@
 ## Open questions
 - **How many clauses may be asked for?** The spec gives no limit, but it does give every color one owner. So no noun appears twice, and the 24 nouns last for 10 nested clauses. More is refused. More nouns would raise the limit.
 - **Should the street's words ever run from right to left?** They don't, since that's hard to read. The street doubles back by an empty lane after each row of words.
+- **Does a verb's line have to reach that very verb in the heap?** It ends at the left end of the verb's layer. To go further it would have to cross other verbs' words, or be broken.
 
 ## Rules that must always hold
 1. The German is correct: every article, ending, pronoun and comma.
@@ -11,7 +12,7 @@
 4. A color appears along a route only after its owner has been hit.
 5. A verb arrives wearing a bit of everything that it hit, and of nothing else.
 6. The drawing can really be plotted: only pen strokes, all on the paper, with one layer for each ink.
-7. The sentence can be read: each noun stands above its word, the English is underneath, and no verb runs over the words.
+7. The sentence can be read: each noun stands above its word, the English is underneath, and no verb runs over the words, on the street or on a nightshirt.
 
 ## Other rules
 - A clause includes those that are nested in it, so the main verb hits every noun.
