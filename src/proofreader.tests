@@ -95,14 +95,18 @@ fn letters_in(lines: [Line]) -> List<Letter> {
       })
 
       if strokes.size < model.lines.size { continue }
-      letter = Letter {
+      var letter = Letter {
         letter: model.letter,
         width: model.width,
         fit,
         lines: strokes.map(index => lines[index]),
       }
 
-      if model.is_bare() and not letter.belongs_among(found) { continue }
+      // One straight stroke fits every slant at some tilt, so it takes its neighbor's tilt.
+      if model.is_bare() {
+        letter.fit.right = letter.neighbor_among(found)?.fit.right else continue
+      }
+
       used.extend(strokes)
       found.push(letter)
     }
@@ -112,11 +116,15 @@ fn letters_in(lines: [Line]) -> List<Letter> {
 }
 
 // A straight stroke is an I only beside a capital, and a hyphen only inside a word or as a minus.
-fn Letter.belongs_among(self, others: [Letter]) -> Bool {
-  before = others.first_where(other => other.leads_to(self))?.letter else ' '
-  after = others.first_where(other => @leads_to(other))?.letter else ' '
-  if @letter == '-' { return after.is_digit() or (before != ' ' and after != ' ') }
-  before is 'A'..='Z' or after is 'A'..='Z'
+fn Letter.neighbor_among(self, others: [Letter]) -> Letter? {
+  before = others.first_where(other => other.leads_to(self))
+  after = others.first_where(other => @leads_to(other))
+  if @letter == '-' {
+    return if before is not none or after?.letter is some('0'..='9') { after } else { none }
+  }
+
+  if before?.letter is some('A'..='Z') { return before }
+  if after?.letter is some('A'..='Z') { after } else { none }
 }
 
 // A bold letter is written twice.
@@ -157,6 +165,11 @@ test "it reads back every letter, in any hand and at a tilt" (seed: Int, is_bold
   style = Style { scale: 0.3, slant: slants[seed.floor_mod(slants.size)], is_bold }
   lines = pose.lines(written(style, "Zwölf {known}a", seed))
   expect read(lines.reversed()).map(word => word.text) == ["Zwölf", "{known}a"]
+}
+
+test "it reads a slanted I as part of its word" {
+  lines = written(Style { scale: 0.3, slant: 0.25 }, "Zwölf {known}a", 15)
+  expect read(lines).map(word => word.text) == ["Zwölf", "{known}a"]
 }
 
 test "it doesn't read a letter that's cut short or mirrored, or take hatching for one" {
