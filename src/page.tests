@@ -39,6 +39,9 @@ fn Page.new(nesting: author.Nesting, seed: Int) -> Page {
   }
 }
 
+// How much it's shrunk to fit its paper. The pens are as wide at any scale.
+fn Page.scale(self) -> F64 { @drawing.paper().width / @drawing.town.width }
+
 // The words that are between these depths below the upper curb, in the order of reading.
 fn Page.along_street(self, words: [Writing], top: F64, bottom: F64) -> List<Writing> {
   @drawing.town.rows.flat_map(row => {
@@ -105,12 +108,10 @@ fn Page.check_words_are_clear(self) {
   letters = words.flat_map(word => word.lines)
   starts = Set.of(letters.map(line => (line[0].x.bits(), line[0].y.bits())))
 
-  // The pens are as wide on a drawing that's been shrunk.
-  scale = @drawing.paper().width / @drawing.town.width
   fineliner = Ink.black.pen().width
   for is_paint in [true, false] {
     width = if is_paint { Ink.paint(:aunt).pen().width } else { fineliner }
-    writing = Survey(letters, (width + fineliner) / 2 / scale)
+    writing = Survey(letters, (width + fineliner) / 2 / @scale())
     for mark in @marks {
       is_letter = starts.has((mark.line[0].x.bits(), mark.line[0].y.bits()))
       if is_letter or (mark.ink is :paint(_)) != is_paint { continue }
@@ -297,6 +298,29 @@ fn Page.check_colors(self) {
   }
 }
 
+// Each route up to its hit on this noun, or all of it if its verb never hits that one.
+fn Page.routes_before(self, noun: Noun) -> List<Line> {
+  @drawing.dashes.map(run => {
+    end = run.hits.first_where(hit => hit.noun == noun)?.at else (run.route.size - 1)
+    geometry.simplified(run.route[..end + 1], 0.05)
+  })
+}
+
+// No color touches a route whose verb hasn't hit its owner, whichever verb left it there. Only the
+// washes on the owner and on its bits may lie under such a route.
+fn Page.check_routes_are_dry(self) {
+  reach = (Ink.paint(:aunt).pen().width + Ink.pencil.pen().width) / 2 / @scale()
+  for owner in @drawing.victims {
+    dry = Survey(@routes_before(owner.noun), reach)
+    washed = @trophies(owner.noun) + [sketch.bounds(owner.parts).grown(0.4)]
+    for line in lines_in(@marks, :paint(owner.noun)) {
+      if washed.any(area => line.all(at => area.has(at))) { continue }
+      touch = geometry.subdivided(line, 0.7).first_where(at => dry.is_near(at))
+      expect touch.map(at => "{owner.noun} at {at}") == none
+    }
+  }
+}
+
 fn inspect(nesting: author.Nesting, seed: Int) {
   page = Page(nesting, seed)
   page.check_street()
@@ -339,6 +363,10 @@ test "stray strokes and specks in the heap aren't read as letters" {
   Page(each(4, 5), 1109).check_heap_shirts()
 }
 
+test "the goose's gold stays off the lane by which the verb is still on its way to the goose" {
+  Page(0, 340).check_routes_are_dry()
+}
+
 // One layer of an SVG, read back from its text.
 type Layer { tag: Text, lines: List<Line> = [] }
 
@@ -365,7 +393,6 @@ test "the SVG has every stroke of the page and no other, each in its own ink's l
   set_time_limit(120s)
   page = Page(each(0, 2, 10), 5)
   layers = layers_of(page.drawing.svg())
-  scale = page.drawing.paper().width / page.drawing.town.width
   expect layers.size == page.drawing.victims.size + 2
   expect layers.sum(layer => layer.lines.size) == page.marks.size
   for pen in Set.of(page.marks.map(mark => mark.ink)) {
@@ -375,7 +402,7 @@ test "the SVG has every stroke of the page and no other, each in its own ink's l
     drawn = lines_in(page.marks, pen)
     expect layer.lines.size == drawn.size
     for index, line in layer.lines {
-      (saved, flat) = (line.map(at => at / scale), drawn[index])
+      (saved, flat) = (line.map(at => at / page.scale()), drawn[index])
       for moved in [saved[0] - flat[0], saved[saved.size - 1] - flat[flat.size - 1]] {
         expect moved.x.abs() < 0.12 and moved.y.abs() < 3.72
       }
