@@ -332,6 +332,7 @@ fn inspect(nesting: author.Nesting, seed: Int) {
   page.check_scenery()
   page.check_dashes()
   page.check_colors()
+  page.check_routes_are_dry()
 }
 
 test "a page keeps every rule, at every depth" {
