@@ -21,6 +21,7 @@
 - Each noun always has the same color, and a sentence of up to eight nouns has no two of one hue.
 - A relative clause is always on the last noun of the clause before it, and has a one-word verb in the simple past.
 - The main verb smears the most paint. Those nested three or more deep leave little more than one thin streak, and no stain on their victims, so that the page doesn't turn to mud.
+- Where routes cross or run together, a smear skips over any whose verb hasn't hit its owner. So do splashes and puddles. Paint that's on a figure stays whole, including the stain on the next noun.
 - A verb in mid-dash has a question mark on its nightshirt. Its word shows only in the heap.
 - The verbs in one layer of the heap all land at that layer's left end, so that no line crosses a nightshirt.
 - Paint and lines are cut back from the letters, on the street and on the nightshirts.

@@ -219,19 +219,31 @@ fn Page.check_scenery(self) {
   }
 }
 
-// Each route is one stroke, and carries each victim's color all the way to the next one. Verbs that
-// are nested less than three deep rub it into that one too.
+// Each route up to its hit on this noun, or all of it if its verb never hits that one.
+fn Page.routes_before(self, noun: Noun) -> List<Line> {
+  @drawing.dashes.map(run => {
+    end = run.hits.first_where(hit => hit.noun == noun)?.at else (run.route.size - 1)
+    geometry.simplified(run.route[..end + 1], 0.05)
+  })
+}
+
+// Each route is one stroke, and carries each victim's color all the way to the next one, skipping
+// only over routes that haven't got that color. Verbs that are nested less than three deep rub it
+// into the next victim too.
 fn Page.check_dashes(self) {
   covers = @clearings() + @cast().flat_map(actor => covers_of(actor.parts))
   for run in @drawing.dashes { expect @marks.has(Mark { ink: :pencil, line: run.route }) }
 
   for owner in @drawing.victims {
     paint = @survey(:paint(owner.noun), 0.05)
+
+    // The marker keeps 1.4 from such a route, and may lift one step of 1 sooner.
+    dry = Survey(@routes_before(owner.noun), 2.45)
     for depth, run in @drawing.dashes.reversed() {
       index = run.hits.find_where(hit => hit.noun == owner.noun) else continue
       next = run.hits.get(index + 1)?.at
       leg = run.route[run.hits[index].at..(next else run.route.size)]
-      bare = leg.filter(at => not paint.is_near(at))
+      bare = leg.filter(at => not paint.is_near(at) and not dry.is_near(at))
       expect bare.first_where(at => not covers.any(cover => cover.hides(at))) == none
       if next is some(at) and depth < 3 {
         expect paint.is_near(run.route[at]) or paint.is_near(run.route[at + 1])
@@ -298,23 +310,24 @@ fn Page.check_colors(self) {
   }
 }
 
-// Each route up to its hit on this noun, or all of it if its verb never hits that one.
-fn Page.routes_before(self, noun: Noun) -> List<Line> {
-  @drawing.dashes.map(run => {
-    end = run.hits.first_where(hit => hit.noun == noun)?.at else (run.route.size - 1)
-    geometry.simplified(run.route[..end + 1], 0.05)
+// Where each verb rubs this noun's color into its next victim.
+fn Page.stains(self, noun: Noun) -> List<Bounds> {
+  @drawing.dashes.filter_map(run => {
+    index = try run.hits.find_where(hit => hit.noun == noun)
+    next = try run.hits.get(index + 1)
+    geometry.bounds(run.route[next.at - 15..next.at + 16]).grown(5)
   })
 }
 
 // No color touches a route whose verb hasn't hit its owner, whichever verb left it there. Only the
-// washes on the owner and on its bits may lie under such a route.
+// washes on the owner and on its bits may lie under such a route, and the stains on the next noun.
 fn Page.check_routes_are_dry(self) {
   reach = (Ink.paint(:aunt).pen().width + Ink.pencil.pen().width) / 2 / @scale()
   for owner in @drawing.victims {
     dry = Survey(@routes_before(owner.noun), reach)
-    washed = @trophies(owner.noun) + [sketch.bounds(owner.parts).grown(0.4)]
+    figures = @trophies(owner.noun) + @stains(owner.noun) + [sketch.bounds(owner.parts).grown(0.4)]
     for line in lines_in(@marks, :paint(owner.noun)) {
-      if washed.any(area => line.all(at => area.has(at))) { continue }
+      if figures.any(area => line.all(at => area.has(at))) { continue }
       touch = geometry.subdivided(line, 0.7).first_where(at => dry.is_near(at))
       expect touch.map(at => "{owner.noun} at {at}") == none
     }

@@ -16,6 +16,7 @@ import ./sentence { Clause, Word }
 import ./sketch { Sketch }
 import ./sky { Sky }
 import ./smear
+import ./stencil { Stencil }
 import ./street { Street }
 import ./victim { Victim }
 
@@ -93,18 +94,25 @@ table load_at(depth: Int) -> smear.Load {
 
 // From back to front. The routes come after everything solid, which would otherwise break them.
 pub fn Picture.marks(self, edit rng: random.Rng) -> List<Mark> {
-  // Only the stains go in front of the victims, who would otherwise drown.
+  stencil = Stencil(@dashes)
+
+  // Only the stains go in front of the victims, who would otherwise drown. They skip the stencil,
+  // since another verb's way through the same victim could wipe one out.
   var marks = List<Mark>(), stains = List<Mark>()
   for index, run in @dashes {
     load = load_at(depth: @dashes.size - 1 - index)
     for each_smear in smear.along(run.hits, run.route.size - 1, load, edit rng) {
-      edit layer = if each_smear.manner == :stain { stains } else { marks }
-      layer.push(each_smear.mark(run.route))
+      stroke = each_smear.mark(run.route)
+      if each_smear.manner == :stain { stains.push(stroke) } else { marks += stencil.cut([stroke]) }
     }
   }
 
   for bed in beds(@town) { sketch.draw(edit marks, bed, :black, edit rng) }
-  for each_victim in @victims { each_victim.draw(edit marks, edit rng) }
+  for each_victim in @victims {
+    marks += stencil.cut(each_victim.spills(edit rng))
+    sketch.draw(edit marks, each_victim.parts, :paint(each_victim.noun), edit rng)
+  }
+
   marks += stains
   costume.draw(edit marks, @glimpses.map(seen => seen.figure), edit rng)
   sketch.draw(edit marks, heap.period(@town), :black, edit rng)

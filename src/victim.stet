@@ -71,11 +71,9 @@ fn Victim.any_wet_spot(self, edit rng: random.Rng) -> Point {
   }
 }
 
-pub fn Victim.draw(self, edit marks: List<Mark>, edit rng: random.Rng) {
-  paint = Ink.paint(@noun)
-  marks += paint.marks(puddle(@foot, edit rng))
-  marks += paint.marks(splashes(sketch.bounds(@parts), edit rng))
-  sketch.draw(edit marks, @parts, paint, edit rng)
+// The paint that has come off it.
+pub fn Victim.spills(self, edit rng: random.Rng) -> List<Mark> {
+  Ink.paint(@noun).marks(puddle(@foot, edit rng) + splashes(sketch.bounds(@parts), edit rng))
 }
 
 // Drops that were knocked out of it, and are flying on the way that the verb went.
