@@ -99,6 +99,9 @@ fn Page.check_suspense(self) {
 
 const marks_after_a_word = ascii_set(",.!?")
 
+// Tells one stroke from another.
+fn start_of(line: Line) -> (u64, u64) { (line[0].x.bits(), line[0].y.bits()) }
+
 // No other ink touches a letter of the sentence or of a nightshirt: no route, smear, drip or
 // figure.
 fn Page.check_words_are_clear(self) {
@@ -106,14 +109,14 @@ fn Page.check_words_are_clear(self) {
     @drawing.glimpses.map(seen => seen.figure) + @drawing.pile.arrivals.map(one => one.figure)
   words = @german() + @english() + figures.flat_map(figure => @worn_by(figure))
   letters = words.flat_map(word => word.lines)
-  starts = Set.of(letters.map(line => (line[0].x.bits(), line[0].y.bits())))
+  starts = Set.of(letters.map(start_of))
 
   fineliner = Ink.black.pen().width
   for is_paint in [true, false] {
     width = if is_paint { Ink.paint(:aunt).pen().width } else { fineliner }
     writing = Survey(letters, (width + fineliner) / 2 / @scale())
     for mark in @marks {
-      is_letter = starts.has((mark.line[0].x.bits(), mark.line[0].y.bits()))
+      is_letter = starts.has(start_of(mark.line))
       if is_letter or (mark.ink is :paint(_)) != is_paint { continue }
       touch = geometry.subdivided(mark.line, 0.7).first_where(at => writing.is_near(at))
       expect touch.map(at => "{mark.ink} at {at}") == none
@@ -192,6 +195,30 @@ fn grid(box: Bounds) -> List<Point> {
   List.filled_by(columns * rows, at => {
     point(box.left + 1.5 * F64(at % columns), box.top + 1.5 * F64(at / columns))
   })
+}
+
+// A solid part hides every line that's behind it. Only letters, routes and the parts in front of it
+// are drawn across it. A dark part is left out, since no line would show there.
+fn Page.check_nothing_shows_through(self) {
+  parts = @cast().flat_map(actor => actor.parts)
+  boxes = parts.map(part => geometry.bounds(part.line))
+  solid = List.filled_by(parts.size, index => index).filter(index => parts[index].finish.is_solid)
+  outlines = Survey(parts.map(part => part.line), 0.05)
+  letters = @in_black.flat_map(word => word.lines)
+  on_top = Set.of((letters + @drawing.dashes.map(run => run.route)).map(start_of))
+  for mark in @marks {
+    if mark.ink is :paint(_) or on_top.has(start_of(mark.line)) { continue }
+    box = geometry.bounds(mark.line)
+    nearby = solid.filter(index => boxes[index].overlaps(box))
+    showing = geometry.subdivided(mark.line, 1).first_where(at => {
+      front = nearby.last_where(
+        index => boxes[index].has(at) and shape.contains(parts[index].line, at)
+      ) else return false
+      parts[front].finish != :dark and not outlines.is_near_one(at, index => index >= front)
+    })
+
+    expect showing.map(at => "{mark.ink} at {at}") == none
+  }
 }
 
 // Each noun on the road has a figure above it that looks like that noun.
@@ -379,6 +406,10 @@ test "stray strokes and specks in the heap aren't read as letters" {
 
 test "the goose's gold stays off the lane by which the verb is still on its way to the goose" {
   Page(0, 340).check_routes_are_dry()
+}
+
+test "the curb goes behind a verb that's glimpsed in a bend" {
+  Page(0, 20).check_nothing_shows_through()
 }
 
 // One layer of an SVG, read back from its text.
