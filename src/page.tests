@@ -368,6 +368,7 @@ fn inspect(nesting: author.Nesting, seed: Int) {
   page.check_suspense()
   page.check_words_are_clear()
   page.check_figures()
+  page.check_nothing_shows_through()
   page.check_likenesses()
   page.check_scenery()
   page.check_dashes()
