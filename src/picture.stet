@@ -107,6 +107,7 @@ pub fn Picture.marks(self, edit rng: random.Rng) -> List<Mark> {
     }
   }
 
+  marks += scenery.road(@town)
   for bed in beds(@town) { sketch.draw(edit marks, bed, :black, edit rng) }
   for each_victim in @victims {
     marks += stencil.cut(each_victim.spills(edit rng))
@@ -118,7 +119,7 @@ pub fn Picture.marks(self, edit rng: random.Rng) -> List<Mark> {
   sketch.draw(edit marks, heap.period(@town), :black, edit rng)
   @pile.draw(edit marks, edit rng)
   marks += Ink.black.marks(@noises)
-  scenery.draw(edit marks, @town, "seed {@seed}, nested {@dashes.size - 1}", edit rng)
+  scenery.write(edit marks, @town, "seed {@seed}, nested {@dashes.size - 1}", edit rng)
   marks + Ink.pencil.marks(@dashes.map(each_dash => each_dash.route))
 }
 

@@ -8,13 +8,13 @@ import ./street { Street, lane_half_width, road_depth }
 
 pub const title = "Wait for the Verb"
 
-pub fn draw(edit marks: List<Mark>, town: Street, signature: Str, edit rng: random.Rng) {
+// The title, the signature and the sentence.
+pub fn write(edit marks: List<Mark>, town: Street, signature: Str, edit rng: random.Rng) {
   heading = Style { scale: 0.42, slant: 0.2 }
   small = Style { scale: 0.19, slant: 0.2 }
   signed_at = point(town.right() - small.width(signature) / 2, town.height - 15)
   marks += Ink.black.marks(heading.write(title, point(town.width / 2, 20), edit rng))
   marks += Ink.pencil.marks(small.write(signature, signed_at, edit rng))
-  marks += road(town)
   for row in 0..town.rows.size { letter_row(edit marks, town, row, edit rng) }
 }
 
@@ -55,7 +55,7 @@ fn tapered(bend: Line, from: F64, to: F64) -> List<Station> {
   })
 }
 
-fn road(town: Street) -> List<Mark> {
+pub fn road(town: Street) -> List<Mark> {
   middle = stations(town)
   way = middle.map(station => station.at)
   var left_curb = Line(), right_curb = Line()
