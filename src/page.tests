@@ -107,7 +107,10 @@ fn start_of(line: Line) -> (u64, u64) { (line[0].x.bits(), line[0].y.bits()) }
 fn Page.check_words_are_clear(self) {
   figures =
     @drawing.glimpses.map(seen => seen.figure) + @drawing.pile.arrivals.map(one => one.figure)
-  words = @german() + @english() + figures.flat_map(figure => @worn_by(figure))
+  @check_clear(@german() + @english() + figures.flat_map(figure => @worn_by(figure)))
+}
+
+fn Page.check_clear(self, words: [Writing]) {
   letters = words.flat_map(word => word.lines)
   starts = Set.of(letters.map(start_of))
 
@@ -411,6 +414,14 @@ test "the goose's gold stays off the lane by which the verb is still on its way 
 
 test "the curb goes behind a verb that's glimpsed in a bend" {
   Page(0, 20).check_nothing_shows_through()
+}
+
+test "neither the curb nor a splash runs over a sound word" {
+  page = Page(0, 128)
+  text = each("hoppla!", "MATSCH!")
+  words = page.in_black.filter(word => word.text == text)
+  expect not words.is_empty()
+  page.check_clear(words)
 }
 
 // One layer of an SVG, read back from its text.
