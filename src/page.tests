@@ -102,16 +102,9 @@ const marks_after_a_word = ascii_set(",.!?")
 // Tells one stroke from another.
 fn start_of(line: Line) -> (u64, u64) { (line[0].x.bits(), line[0].y.bits()) }
 
-// No other ink touches a letter of the sentence or of a nightshirt: no route, smear, drip or
-// figure.
+// No other ink touches any letter on the page: no route, smear, drip, curb, star or figure.
 fn Page.check_words_are_clear(self) {
-  figures =
-    @drawing.glimpses.map(seen => seen.figure) + @drawing.pile.arrivals.map(one => one.figure)
-  @check_clear(@german() + @english() + figures.flat_map(figure => @worn_by(figure)))
-}
-
-fn Page.check_clear(self, words: [Writing]) {
-  letters = words.flat_map(word => word.lines)
+  letters = (@in_black + @in_pencil).flat_map(word => word.lines)
   starts = Set.of(letters.map(start_of))
 
   fineliner = Ink.black.pen().width
@@ -235,11 +228,14 @@ fn Page.check_likenesses(self) {
   }
 }
 
-// The title and the noises are there, and a curb runs above and below every word.
+// The title, the signature and the noises are there, and a curb runs above and below every word.
 fn Page.check_scenery(self) {
   town = @drawing.town
   title = @in_black.filter(word => word.box.bottom < town.rows[0].ceiling)
   expect text_of(title) == "Wait for the Verb"
+
+  signature = @in_pencil.filter(word => word.box.top > town.height - 20)
+  expect text_of(signature) == "seed {@drawing.seed}, nested {@drawing.dashes.size - 1}"
 
   black = @survey(:black, 0.5)
   expect @drawing.noises.size > 0 and @drawing.noises.all(line => black.is_near(line[0]))
@@ -418,10 +414,8 @@ test "the curb goes behind a verb that's glimpsed in a bend" {
 
 test "neither the curb nor a splash runs over a sound word" {
   page = Page(0, 128)
-  text = each("hoppla!", "MATSCH!")
-  words = page.in_black.filter(word => word.text == text)
-  expect not words.is_empty()
-  page.check_clear(words)
+  expect ["hoppla!", "MATSCH!"].all(text => page.in_black.any(word => word.text == text))
+  page.check_words_are_clear()
 }
 
 // One layer of an SVG, read back from its text.
