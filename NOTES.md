@@ -24,6 +24,6 @@
 - Where routes cross or run together, a smear skips over any whose verb hasn't hit its owner. So do splashes and puddles. Paint that's on a figure stays whole, including the stain on the next noun.
 - A verb in mid-dash has a question mark on its nightshirt. Its word shows only in the heap.
 - The verbs in one layer of the heap all land at that layer's left end, so that no line crosses a nightshirt.
-- Paint and lines are cut back from the letters, on the street and on the nightshirts.
+- Paint and lines are cut back from the sentence, the nightshirts' letters, the sound words and the stars.
 - Glimpses of a verb, stars and sound words are left out where there's no room for them. So is a glimpse whose question mark a route would cross.
 - The paper is the smallest from A4 to A1 that takes the drawing at four fifths of its size or more.

@@ -238,7 +238,8 @@ fn Page.check_scenery(self) {
   expect text_of(signature) == "seed {@drawing.seed}, nested {@drawing.dashes.size - 1}"
 
   black = @survey(:black, 0.5)
-  expect @drawing.noises.size > 0 and @drawing.noises.all(line => black.is_near(line[0]))
+  noises = @drawing.noises.flat_map(noise => noise.lines)
+  expect noises.size > 0 and noises.all(line => black.is_near(line[0]))
   for place in town.places {
     expect black.is_near(town.ground_at(place))
     expect black.is_near(town.ground_at(place) + point(0, street.road_depth))
@@ -413,8 +414,9 @@ test "the curb goes behind a verb that's glimpsed in a bend" {
 }
 
 test "neither the curb nor a splash runs over a sound word" {
-  page = Page(0, 128)
-  expect ["hoppla!", "MATSCH!"].all(text => page.in_black.any(word => word.text == text))
+  (nesting, seed, text) = each((1, 260, "boing!"), (0, 128, "MATSCH!"))
+  page = Page(nesting, seed)
+  expect page.in_black.any(word => word.text == text)
   page.check_words_are_clear()
 }
 

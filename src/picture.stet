@@ -5,12 +5,12 @@ import ./art/verbs
 import ./author
 import ./costume
 import ./dash { Dash }
-import ./geometry { Line, Point, Pose, point }
+import ./geometry { Point, Pose, point }
 import ./glimpse { Glimpse }
 import ./heap { Heap }
 import ./ink { Ink, Mark }
 import ./plot { Paper, Plot }
-import ./racket
+import ./racket { Noise }
 import ./scenery
 import ./sentence { Clause, Word }
 import ./sketch { Sketch }
@@ -29,7 +29,7 @@ pub data Picture {
   pile: Heap,
   dashes: List<Dash>,
   glimpses: List<Glimpse>,
-  noises: List<Line>,
+  noises: List<Noise>,
 }
 
 pub fn compose(nesting: author.Nesting, seed: Int) -> Picture {
@@ -118,7 +118,7 @@ pub fn Picture.marks(self, edit rng: random.Rng) -> List<Mark> {
   costume.draw(edit marks, @glimpses.map(seen => seen.figure), edit rng)
   sketch.draw(edit marks, heap.period(@town), :black, edit rng)
   @pile.draw(edit marks, edit rng)
-  marks += Ink.black.marks(@noises)
+  for noise in @noises { sketch.write(edit marks, noise.lines, :black) }
   scenery.write(edit marks, @town, "seed {@seed}, nested {@dashes.size - 1}", edit rng)
   marks + Ink.pencil.marks(@dashes.map(each_dash => each_dash.route))
 }

@@ -1,4 +1,4 @@
-import ./geometry { Bounds }
+import ./geometry { Bounds, Line }
 
 // The space that each word and its translation take up.
 fn writing(town: Street) -> List<Bounds> {

@@ -7,6 +7,7 @@ import ./dice
 import ./geometry { Line, Point, Pose, point }
 import ./lexicon { Noun }
 import ./pratfall { Pratfall }
+import ./sketch
 import ./sky { Sky }
 
 table cry_of(noun: Noun) -> Str {
@@ -46,19 +47,22 @@ table sound_of(pratfall: Pratfall) -> Str {
 const cry_style = Style { scale: 0.22, slant: 0.15, is_bold: true, letter_gap: 4.2 }
 const sound_style = Style { scale: 0.22, slant: 0.25, letter_gap: 3.4 }
 
-pub fn of(run: Dash, edit sky: Sky, edit rng: random.Rng) -> List<Line> {
-  var lines = List<Line>()
+// One sound word, or one star.
+pub data Noise { lines: List<Line> }
+
+pub fn of(run: Dash, edit sky: Sky, edit rng: random.Rng) -> List<Noise> {
+  var noises = List<Noise>()
   for hit in run.hits {
-    lines += caption(cry_of(hit.noun), cry_style, run.route[hit.at], 32, edit sky, edit rng)
-    lines += stars(run.route[hit.at], 24, 3, edit sky, edit rng)
+    noises += caption(cry_of(hit.noun), cry_style, run.route[hit.at], 32, edit sky, edit rng)
+    noises += stars(run.route[hit.at], 24, 3, edit sky, edit rng)
   }
 
   for knock in run.knocks {
-    lines += caption(sound_of(knock.pratfall), sound_style, knock.at, 17, edit sky, edit rng)
-    if knock.pratfall != :skid { lines += stars(knock.at, 9, 1, edit sky, edit rng) }
+    noises += caption(sound_of(knock.pratfall), sound_style, knock.at, 17, edit sky, edit rng)
+    if knock.pratfall != :skid { noises += stars(knock.at, 9, 1, edit sky, edit rng) }
   }
 
-  lines
+  noises
 }
 
 fn caption(
@@ -68,23 +72,29 @@ fn caption(
   reach: F64,
   edit sky: Sky,
   edit rng: random.Rng,
-) -> List<Line> {
+) -> List<Noise> {
   writing = style.write(text, point(0, 1.5), edit rng)
   find_room(writing, source, reach, edit sky, edit rng)
 }
 
-fn stars(source: Point, reach: F64, count: Int, edit sky: Sky, edit rng: random.Rng) -> List<Line> {
-  var lines = List<Line>()
+fn stars(
+  source: Point,
+  reach: F64,
+  count: Int,
+  edit sky: Sky,
+  edit rng: random.Rng,
+) -> List<Noise> {
+  var noises = List<Noise>()
   for _ in 0..count {
     size = dice.between(edit rng, 1.5, 2.5)
     star = List.filled_by(
       11,
       tip => geometry.heading(tau * F64(tip) / 10) * size * if tip % 2 == 0 { 1 } else { 0.45 },
     )
-    lines += find_room([star], source, reach, edit sky, edit rng)
+    noises += find_room([star], source, reach, edit sky, edit rng)
   }
 
-  lines
+  noises
 }
 
 // Moves a drawing to a clear spot that's close to its source. In a crowd, it's left out.
@@ -94,16 +104,17 @@ fn find_room(
   reach: F64,
   edit sky: Sky,
   edit rng: random.Rng,
-) -> List<Line> {
+) -> List<Noise> {
   tries = 70
   for attempt in 0..tries {
     away =
       geometry.heading(rng.float() * tau) * reach * geometry.mix(0.35, 1, F64(attempt) / F64(tries))
     lines = Pose { at: source + away, angle: dice.within(edit rng, 0.3) }.lines(drawing)
     box = geometry.bounds(lines.flat_map(line => line))
-    if sky.row_with_room(box.grown(0.5)) is not none and sky.traffic_in(box.grown(2.5)) == 0 {
+    if sky.row_with_room(box.grown(sketch.fineliner_clearance)) is not none
+        and sky.traffic_in(box.grown(2.5)) == 0 {
       sky.taken.push(box)
-      return lines
+      return [Noise { lines }]
     }
   }
 

@@ -84,7 +84,7 @@ pub fn draw(edit marks: List<Mark>, parts: Sketch, paint: Ink, edit rng: random.
 // How far a marker's stroke and a fineliner's have to be from a letter's, so that their inks don't
 // touch even on a drawing that's been shrunk to fit its paper.
 const marker_clearance = 1.25
-const fineliner_clearance = 0.6
+pub const fineliner_clearance = 0.6
 
 // Writes in front of the marks that are already there, and cuts them back from every letter.
 pub fn write(edit marks: List<Mark>, writing: [Line], pen: Ink) {
