@@ -43,6 +43,23 @@ pub fn compose(nesting: author.Nesting, seed: Int) -> Picture {
         == story[depth..].flat_map(inner => inner.phrases.map(phrase => phrase.noun))
   }
 
+  // The words end with the heap's verbs in that same order, and no verb comes any earlier.
+  claim result.words.size > nesting
+  claim every depth in 0..=nesting {
+    word = result.words[result.words.size - 1 - depth]
+    verb = result.pile.arrivals[nesting - depth].verb
+    word.german == verb.german and word.english == verb.english
+  }
+
+  claim every at in 0..result.words.size - 1 - nesting { result.words[at].role is not :verb(_) }
+
+  // Each dash ends at its own verb's landing.
+  claim every index, run in result.dashes {
+    index <= nesting
+      and run.route.size >= 1
+      and identical(run.route[run.route.size - 1], result.pile.arrivals[index].landing)
+  }
+
   claim every seen in result.glimpses { seen.is_true_to(result.dashes) }
 
   clauses = author.make_up(nesting, seed)
