@@ -1,4 +1,5 @@
 import ./geometry { Bounds, Line }
+import ./pratfall { Pratfall }
 
 // The space that each word and its translation take up.
 fn writing(town: Street) -> List<Bounds> {
@@ -44,6 +45,34 @@ test "each verb runs from its own bed, through every noun of its clause, to its 
       expect sketch.is_wet_at(owner.parts, run.route[hit.at])
     }
   }
+}
+
+// Whether a and b are on opposite sides of the line through `from` and `to`.
+fn straddle(a: Point, b: Point, from: Point, to: Point) -> Bool {
+  (to - from).cross(a - from) * (to - from).cross(b - from) < 0
+}
+
+fn crosses_itself(line: Line) -> Bool {
+  for late in 1..line.size {
+    for early in 1..late - 1 {
+      (a, b, c, d) = (line[early - 1], line[early], line[late - 1], line[late])
+      if straddle(a, b, c, d) and straddle(c, d, a, b) { return true }
+    }
+  }
+
+  false
+}
+
+test "every verb loops out of bed, and the main one trips, skids and ricochets too" (seed: Int) {
+  nesting = seed.floor_mod(3)
+  dashes = compose(nesting, seed).dashes
+  for run in dashes {
+    expect crosses_itself(geometry.simplified(run.route[..run.hits[0].at], 0.1))
+  }
+
+  main = dashes[nesting]
+  knocks = main.knocks.filter(knock => main.route.has(knock.at))
+  expect Set.of(knocks.map(knock => knock.pratfall)) == Set.of([Pratfall.trip, :skid, :ricochet])
 }
 
 test "each noun stands above its word, and the heap is just ahead of the period" (
