@@ -42,26 +42,26 @@ pub table color_of(noun: Noun) -> Color {
   :piano        => color("lilac", "#c078f5", :violet)
 }
 
-// A real pen has one width, in millimeters, and one opacity, so a stroke can't choose its own.
-pub data Pen { name: Text, hex: Text, width: F64, opacity: F64 }
+pub type Kind = marker | fineliner
 
+// A real pen has one width, in millimeters, and one opacity, so a stroke can't choose its own.
+pub data Pen { name: Text, kind: Kind, hex: Text, width: F64, opacity: F64 }
+
+pub fn marker(name: Str, hex: Str) -> Pen {
+  Pen { name, kind: :marker, hex, width: 1.5, opacity: 0.3 }
+}
+
+// The pen that usually draws it.
 pub fn Ink.pen(self) -> Pen {
   match self {
-    :paint(noun) => {
-      paint = color_of(noun)
-      Pen { name: "{paint.name} marker", hex: paint.hex, width: 1.5, opacity: 0.3 }
-    }
-    :pencil => Pen { name: "gray fineliner", hex: "#4a4650", width: 0.3, opacity: 1 }
-    :black => Pen { name: "black fineliner", hex: "#17131c", width: 0.45, opacity: 1 }
+    :paint(noun) => marker(color_of(noun).name, color_of(noun).hex)
+    :pencil => Pen { name: "gray", kind: :fineliner, hex: "#4a4650", width: 0.3, opacity: 1 }
+    :black => Pen { name: "black", kind: :fineliner, hex: "#17131c", width: 0.45, opacity: 1 }
   }
 }
 
-// The order of plotting. The lines come last, so that no wet marker drags them.
-pub fn all() -> List<Ink> {
-  Noun.all.map(noun => Ink.paint(noun)) + [Ink.pencil, Ink.black]
-}
-
 test "no two inks are the same" {
-  expect Set.of(all().map(ink => ink.pen().hex)).size == Noun.all.size + 2
-  expect Set.of(all().map(ink => ink.pen().name)).size == Noun.all.size + 2
+  inks = Noun.all.map(noun => Ink.paint(noun)) + [Ink.pencil, Ink.black]
+  expect Set.of(inks.map(ink => ink.pen().hex)).size == Noun.all.size + 2
+  expect Set.of(inks.map(ink => ink.pen().name)).size == Noun.all.size + 2
 }

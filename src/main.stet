@@ -1,7 +1,8 @@
 import cli
 import io
 import ./author
-import ./picture
+import ./loading { Layer }
+import ./picture { Picture }
 import ./sentence
 
 // Draws a German sentence for a pen plotter, with its verbs sprinting to the end of it.
@@ -9,6 +10,7 @@ data Options {
   nested: author.Nesting = 2,  // how many clauses to nest in the main one
   seed: Int?,                  // the same seed gives the same drawing; random if left out
   out: cli.File?,              // where to save the SVG; printed if left out
+  list: Bool,                  // print which pens to load, in place of the SVG
 }
 
 Options is cli.Cli {
@@ -19,13 +21,21 @@ fn main() -> u8 {
   options = cli.read<Options>("wait-for-the-verb") catch e { return cli.report(e) }
   seed = options.seed else Random.below(100_000)
   drawing = picture.compose(options.nested, seed)
-  svg = drawing.svg()
-  io.save_or_print(options.out?.path(), add => add(svg)) catch e {
-    return io.report(1, "wait-for-the-verb: {e}")
-  }
+  layers = loading.usual(drawing.nouns())
+  deliver(drawing, layers, options) catch e { return io.report(1, "wait-for-the-verb: {e}") }
 
   io.print_error(
     "{sentence.german(drawing.words)}\n{sentence.english(drawing.words)}\n(seed {seed})"
   )
   0
+}
+
+// The list comes last, so that there's none for a drawing that couldn't be saved.
+fn deliver(drawing: Picture, layers: [Layer], options: Options) {
+  if options.out is not none or not options.list {
+    svg = drawing.svg(layers)
+    io.save_or_print(options.out?.path(), add => add(svg))
+  }
+
+  if options.list { io.write_stdout(loading.listing(layers)) }
 }

@@ -5,6 +5,7 @@ import ./author
 import ./costume { Bit, Figure }
 import ./dash { Dash }
 import ./lexicon { Noun }
+import ./loading
 import ./art/verbs
 import ./geometry { Bounds, Line, Point, Pose, point }
 import ./heap
@@ -445,7 +446,7 @@ fn length(line: Line) -> F64 {
 test "the SVG has every stroke of the page and no other, each in its own ink's layer" {
   set_time_limit(120s)
   page = Page(each(0, 2, 10), 5)
-  layers = layers_of(page.drawing.svg())
+  layers = layers_of(page.drawing.svg(loading.usual(page.drawing.nouns())))
   expect layers.size == page.drawing.victims.size + 2
   expect layers.sum(layer => layer.lines.size) == page.marks.size
   for pen in Set.of(page.marks.map(mark => mark.ink)) {

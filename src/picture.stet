@@ -9,6 +9,8 @@ import ./geometry { Point, Pose, point }
 import ./glimpse { Glimpse }
 import ./heap { Heap }
 import ./ink { Ink, Mark }
+import ./lexicon { Noun }
+import ./loading { Layer }
 import ./plot { Paper, Plot }
 import ./racket { Noise }
 import ./scenery
@@ -170,6 +172,9 @@ fn bent(at: Point, phase: F64) -> Point {
   at + point(0, hills) + tremor
 }
 
-pub fn Picture.svg(self) -> Text {
-  @plot().svg(scenery.title, "{sentence.german(@words)} {sentence.english(@words)}")
+// In the sentence's order.
+pub fn Picture.nouns(self) -> List<Noun> { @victims.map(figure => figure.noun) }
+
+pub fn Picture.svg(self, layers: [Layer]) -> Text {
+  @plot().svg(scenery.title, "{sentence.german(@words)} {sentence.english(@words)}", layers)
 }

@@ -192,13 +192,13 @@ test "at every depth the drawing fits its paper, with a layer for each noun and 
   drawing = compose(nesting, nesting)
   sheet = drawing.plot()
   owners = drawing.victims.map(figure => Ink.paint(figure.noun))
-  expect Set.of(sheet.layers.keys()) == Set.of(owners + [Ink.pencil, Ink.black])
+  expect Set.of(sheet.strokes.keys()) == Set.of(owners + [Ink.pencil, Ink.black])
 
   // The hills move a point up or down, and hardly at all sideways.
   scale = sheet.paper.width / drawing.town.width
   for run in drawing.dashes {
     (start, end) = (run.route[0] * scale, run.route[run.route.size - 1] * scale)
-    expect sheet.layers[:pencil].any(line => {
+    expect sheet.strokes[:pencil].any(line => {
       line[0].distance(start) < 4 * scale and line[line.size - 1].distance(end) < 4 * scale
     })
   }

@@ -32,3 +32,12 @@ for seed in -9223372036854775808 9223372036854775807; do
   "$PROGRAM" --seed "$seed" --out saved.svg 2> sentence
   cmp printed.svg saved.svg
 done
+
+# With the usual pens, these seeds give the very bytes that they always have.
+while read -r nested seed sum; do
+  test "$("$PROGRAM" --nested "$nested" --seed "$seed" 2> sentence | cksum)" = "$sum"
+done <<'END'
+0 340 3898307980 400569
+2 11 4243046184 648265
+10 3 2244147523 2590005
+END
