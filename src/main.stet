@@ -1,7 +1,10 @@
 import cli
 import io
 import ./author
+import ./lexicon { Noun }
 import ./loading { Layer }
+import ./marker
+import ./palette
 import ./picture { Picture }
 import ./sentence
 
@@ -10,24 +13,39 @@ data Options {
   nested: author.Nesting = 2,  // how many clauses to nest in the main one
   seed: Int?,                  // the same seed gives the same drawing; random if left out
   out: cli.File?,              // where to save the SVG; printed if left out
+  pens: cli.File?,             // your markers, each on a line such as "#00b0f0 cyan"
   list: Bool,                  // print which pens to load, in place of the SVG
 }
 
 Options is cli.Cli {
-  nested as "-n --nested N", seed as "-s --seed N", out as "-o --out FILE"
+  nested as "-n --nested N", seed as "-s --seed N", out as "-o --out FILE", pens as "--pens FILE"
 }
 
 fn main() -> u8 {
   options = cli.read<Options>("wait-for-the-verb") catch e { return cli.report(e) }
   seed = options.seed else Random.below(100_000)
   drawing = picture.compose(options.nested, seed)
-  layers = loading.usual(drawing.nouns())
+  layers = choose_layers(drawing.nouns(), options.pens) catch e {
+    return match e {
+      io.Error(reason) => io.report(1, "wait-for-the-verb: {reason}")
+      marker.BadLine(bad) =>
+        io.report(2, "wait-for-the-verb: --pens, line {bad.number}: {bad.problem.message}")
+      palette.TooFew(lack) =>
+        io.report(2, "wait-for-the-verb: this sentence needs {lack.needed} markers")
+    }
+  }
+
   deliver(drawing, layers, options) catch e { return io.report(1, "wait-for-the-verb: {e}") }
 
   io.print_error(
     "{sentence.german(drawing.words)}\n{sentence.english(drawing.words)}\n(seed {seed})"
   )
   0
+}
+
+fn choose_layers(nouns: [Noun], pens: cli.File?) -> List<Layer> {
+  file = pens else return loading.usual(nouns)
+  loading.with_markers(nouns, marker.read_all(io.read(file.path())))
 }
 
 // The list comes last, so that there's none for a drawing that couldn't be saved.

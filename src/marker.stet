@@ -13,6 +13,8 @@ pub fn rgb(hex: Str) -> Rgb? {
 
 pub fn Rgb.hex(self) -> Text { "#{@red.hex(2)}{@green.hex(2)}{@blue.hex(2)}" }
 
+pub fn Rgb.lightness(self) -> Int { 3 * Int(@red) + 6 * Int(@green) + @blue }
+
 pub data Marker { name: Text, color: Rgb }
 
 pub fn Marker.pen(self) -> Pen { ink.marker(@name, @color.hex()) }

@@ -6,11 +6,16 @@ import ./marker { Marker, Rgb }
 // Markers go by their positions in the file, and a mix has its earlier one first.
 pub type Paint = alone(Size) | mix(Size, Size)
 
-pub fn Paint.markers(self) -> (Size, Size) {
+fn Paint.markers(self) -> (Size, Size) {
   match self {
     :alone(only) => (only, only)
     :mix(earlier, later) => (earlier, later)
   }
+}
+
+pub fn Paint.has(self, position: Int) -> Bool {
+  (first, second) = @markers()
+  position == first or position == second
 }
 
 pub data TooFew { needed: Int }
