@@ -21,19 +21,56 @@ pub fn usual(nouns: [Noun]) -> List<Layer> {
   Noun.all.filter(noun => nouns.has(noun)).map(noun => in_usual_pen(:paint(noun))) + fineliners()
 }
 
-// Takes the nouns in the sentence's order. Light markers go first, so that their tips stay clean.
+// Takes the nouns in the sentence's order.
 pub fn with_markers(nouns: [Noun], markers: [Marker]) -> List<Layer> {
+  // Each marker in the order has one layer, and the fineliners have the only others. A marker draws
+  // the whole of each noun whose paint it's in, and nothing else.
+  claim if succeeds {
+    shares = palette.share_out(nouns, markers)
+    loaded = loading_order(shares, markers)
+    result.size == loaded.size + 2
+      and result[loaded.size].inks == [Ink.pencil]
+      and result[loaded.size + 1].inks == [Ink.black]
+      and every number, position in loaded {
+        identical(result[number].pen, markers[position].pen())
+          and draws_its_nouns(result[number].inks, position, nouns, shares)
+      }
+  }
+
   paints = palette.share_out(nouns, markers)
+  order = loading_order(paints, markers)
+  order.map(at => Layer { pen: markers[at].pen(), inks: inks_of(at, nouns, paints) }) + fineliners()
+}
+
+// The positions of the markers that are needed. Light ones go first, so that their tips stay clean.
+fn loading_order(paints: [Paint], markers: [Marker]) -> List<Int> {
+  claim every at in result { 0 <= at < markers.size }
+  claim every at in 0..markers.size { result.has(at) == paints.any(paint => paint.has(at)) }
+  claim result.all_distinct(at => at)
+  claim every next in 1..result.size {
+    markers[result[next - 1]].color.lightness() >= markers[result[next]].color.lightness()
+  }
+
   used = List.filled_by(markers.size, at => at).filter(at => paints.any(paint => paint.has(at)))
-  in_order = used.sorted_by(at => -markers[at].color.lightness())
-  in_order.map(at => Layer { pen: markers[at].pen(), inks: inks_of(at, nouns, paints) })
-    + fineliners()
+  used.sorted_by(at => -markers[at].color.lightness())
+}
+
+spec fn draws_its_nouns(inks: [Ink], position: Int, nouns: [Noun], paints: [Paint]) -> Bool {
+  paints.size >= nouns.size
+    and inks == range_list(0, nouns.size)
+      .filter(at => paints[at].has(position))
+      .map(at => Ink.paint(nouns[at]))
 }
 
 // What the marker at this position draws, alone or as half of a mix.
 fn inks_of(position: Int, nouns: [Noun], paints: [Paint]) -> List<Ink> {
+  require paints.size == nouns.size
+  claim draws_its_nouns(result, position, nouns, paints)
+
   var inks = List<Ink>()
   for at, noun in nouns {
+    invariant draws_its_nouns(inks, position, nouns[..at], paints)
+
     if paints[at].has(position) { inks.push(:paint(noun)) }
   }
 

@@ -14,14 +14,30 @@ fn Paint.markers(self) -> (Size, Size) {
 }
 
 pub fn Paint.has(self, position: Int) -> Bool {
+  claim if self is :alone(only) { result == (position == only) }
+  claim if self is :mix(earlier, later) { result == (position == earlier or position == later) }
+
   (first, second) = @markers()
   position == first or position == second
 }
 
+// One marker that's in the box, or two different ones. Each mix can be written in only one way.
+pub spec fn Paint.is_from(self, box_size: Int) -> Bool {
+  match self {
+    :alone(only) => only < box_size
+    :mix(earlier, later) => earlier < later < box_size
+  }
+}
+
+// So many markers make this many paints, alone and in pairs.
+spec fn capacity(markers: Int) -> Int { markers + markers * (markers - 1) / 2 }
+
 pub data TooFew { needed: Int }
 
-// The least number of markers that make so many paints, alone and in pairs.
 fn markers_needed(nouns: Size) -> Int {
+  claim result >= 0 and capacity(result) >= nouns
+  claim every fewer in 0..result { capacity(fewer) < nouns }
+
   var count = 0
   while count * (count + 1) / 2 < nouns { count += 1 }
   count
@@ -29,6 +45,18 @@ fn markers_needed(nouns: Size) -> Int {
 
 // Takes the nouns in the sentence's order, and returns the paint of each.
 pub fn share_out(nouns: [Noun], markers: [Marker]) -> List<Paint> {
+  claim fails == (capacity(markers.size) < nouns.size)
+  claim if succeeds {
+    result.size == nouns.size and every paint in result { paint.is_from(markers.size) }
+  }
+
+  // No two nouns get the same marker alone, or the same mix.
+  claim if succeeds {
+    every one in 0..result.size {
+      every other in 0..one { result[one] != result[other] }
+    }
+  }
+
   needed = markers_needed(nouns.size)
   if markers.size < needed { fail TooFew { needed } }
 
@@ -41,18 +69,53 @@ pub fn share_out(nouns: [Noun], markers: [Marker]) -> List<Paint> {
 
 // In the order that settles a tie.
 fn mixes(count: Size) -> List<Paint> {
+  claim every paint in result { paint is :mix(earlier, later) and earlier < later < count }
+  claim result.all_distinct(paint => paint)
+
   var all = List<Paint>()
   for earlier in 0..count {
-    for later in earlier + 1..count { all.push(:mix(earlier, later)) }
+    invariant every paint in all { paint is :mix(a, b) and a < b < count and a < earlier }
+    invariant all.all_distinct(paint => paint)
+
+    for later in earlier + 1..count {
+      invariant every paint in all {
+        paint is :mix(a, b) and a < b < count and (a, b) < (earlier, later)
+      }
+
+      invariant all.all_distinct(paint => paint)
+
+      all.push(:mix(earlier, later))
+    }
   }
 
   all
 }
 
+// No paint comes twice, whether it has been given out or is free.
+spec fn are_apart(paints: [Paint?], free: [Paint]) -> Bool {
+  free.all_distinct(paint => paint) and every at, given in paints {
+    if given is some(paint) {
+      not free.has(paint) and every other in 0..at { paints[other] != given }
+    }
+  }
+}
+
 // Pairs the closest unpainted noun and free paint, until either runs out. Of those that tie, it
 // takes the first noun, and then the first paint.
 fn give_out(edit paints: List<Paint?>, colors: [Rgb], markers: [Marker], take free: List<Paint>) {
+  proved require are_apart(paints, free)
+  claim paints.size == old paints.size and are_apart(paints, [])
+  claim every at, given in paints {
+    given == (old paints)[at] or given is some(paint) and (old free).has(paint)
+  }
+
   while not free.is_empty() {
+    invariant paints.size == old paints.size and are_apart(paints, free)
+    invariant every paint in free { (old free).has(paint) }
+    invariant every at, given in paints {
+      given == (old paints)[at] or given is some(paint) and (old free).has(paint)
+    }
+
     unpainted = List.filled_by(paints.size, at => at).filter(at => paints[at] is none)
     offers = unpainted.map(noun => {
       choice = free.find_min_by(paint => distance(colors[noun], paint, markers))
