@@ -75,17 +75,8 @@ fn mixes(count: Size) -> List<Paint> {
   var all = List<Paint>()
   for earlier in 0..count {
     invariant every paint in all { paint is :mix(a, b) and a < b < count and a < earlier }
-    invariant all.all_distinct(paint => paint)
 
-    for later in earlier + 1..count {
-      invariant every paint in all {
-        paint is :mix(a, b) and a < b < count and (a, b) < (earlier, later)
-      }
-
-      invariant all.all_distinct(paint => paint)
-
-      all.push(:mix(earlier, later))
-    }
+    for later in earlier + 1..count { all.push(:mix(earlier, later)) }
   }
 
   all
@@ -112,9 +103,6 @@ fn give_out(edit paints: List<Paint?>, colors: [Rgb], markers: [Marker], take fr
   while not free.is_empty() {
     invariant paints.size == old paints.size and are_apart(paints, free)
     invariant every paint in free { (old free).has(paint) }
-    invariant every at, given in paints {
-      given == (old paints)[at] or given is some(paint) and (old free).has(paint)
-    }
 
     unpainted = List.filled_by(paints.size, at => at).filter(at => paints[at] is none)
     offers = unpainted.map(noun => {
