@@ -14,14 +14,18 @@ None.
 8. No two nouns get the same marker alone, or the same mix.
 9. A mix's two markers draw exactly the same strokes for their noun, so that neither shows alone and passes for another noun's color.
 10. With `--pens`, the drawing uses only those markers and the two fineliners, each loaded once. `--list` tells the truth about the drawing.
+11. The noun that `--subject` names is the main clause's subject, and is in the sentence just once.
+12. Without `--subject`, every SVG is byte for byte as it was before there was that option.
 
 ## Other rules
 - No noun appears twice, so that each color has one owner. That's why the 24 nouns allow ten nested clauses at most.
 - Every row of words reads from left to right. The street doubles back by an empty lane.
 - A clause includes those that are nested in it, so the main verb hits every noun.
-- The main clause's subject is a person, since an animal's eating would be "gefressen" and not "gegessen".
+- The main clause's subject is a person, unless `--subject` names an animal.
+- An animal's eating is "gefressen" and not "gegessen", by rule 1. So `--subject` changes that one German verb, on the street and in the heap. Its English is still "eaten".
+- `--subject` changes no other word but the nouns that move, and the articles, endings and pronouns that agree with them. Each place keeps its part in the story, and its adjective.
 - A verb sleeps above its clause's opening: "hat", or the relative pronoun.
-- Each noun has one usual color, and a sentence of up to eight nouns has no two whose usual colors are of one hue.
+- Each noun has one usual color, and a sentence of up to eight nouns has no two whose usual colors are of one hue. A noun that `--subject` brings in keeps its usual color, and so may share its hue with another.
 - A relative clause is always on the last noun of the clause before it, and has a one-word verb in the simple past.
 - The main verb smears the most paint. Those nested three or more deep leave little more than one thin streak, and no stain on their victims, so that the page doesn't turn to mud.
 - Where routes cross or run together, a smear skips over any whose verb hasn't hit its owner. So do splashes and puddles. A route may still cross a stain or a bit, in a color that its verb hasn't picked up.
