@@ -36,6 +36,9 @@ const nouns = """
 // These are a "who", and the other nouns are a "which".
 const living = "aunt cook king witch sailor goose dachshund pig snail elephant frog owl"
 
+// A person's eating is "gegessen", and anybody else's is "gefressen".
+const people = "aunt cook king witch sailor"
+
 // Each of the other words is followed by its English.
 const adverbs = """
   Gestern=Yesterday Heute=Today Leider=Sadly Angeblich=Allegedly Neulich=Recently
@@ -53,8 +56,8 @@ const stems = """
   """
 
 const participles = """
-  gekauft=bought beleidigt=insulted gegessen=eaten geheiratet=married verhaftet=arrested
-  gebügelt=ironed geküsst=kissed geerbt=inherited
+  gekauft=bought beleidigt=insulted geheiratet=married verhaftet=arrested gebügelt=ironed
+  geküsst=kissed geerbt=inherited
   """
 
 const transitives = """
@@ -192,8 +195,10 @@ pub fn mark(german: Str, english: Str) {
 
   reader.one_of(adverbs)
   reader.one_of("hat=has")
-  reader.middle([nominative, accusative])
-  reader.one_of(participles)
+  subject = reader.noun_phrase(nominative)
+  reader.middle([accusative])
+  eating = if people.words().has(subject.english) { "gegessen" } else { "gefressen" }
+  reader.one_of("{participles} {eating}=eaten")
   reader.one_of(".=.")
   if reader.at != reader.words.size { fail Mistake { word: reader.peek(), why: "after the end" } }
 }
@@ -208,6 +213,16 @@ const good_english =
   "Today has the cook behind the wobbly sofa the pig, to-whom the owl the elephant lent, eaten."
 
 test "the teacher passes good German" { mark(good_german, good_english) }
+
+test "the teacher knows how a person eats, and how an animal does" {
+  (german, english, right, wrong) = each(
+    ("die Tante das Schwein", "the aunt the pig", "gegessen", "gefressen"),
+    ("das Schwein die Tante", "the pig the aunt", "gefressen", "gegessen"),
+  )
+
+  mark("Heute hat {german} {right}.", "Today has {english} eaten.")
+  expect mark("Heute hat {german} {wrong}.", "Today has {english} eaten.") fails Mistake { .. }
+}
 
 // Each translation is faithful, so that only the German is at fault.
 test "the teacher catches each kind of mistake" {
