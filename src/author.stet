@@ -1,7 +1,8 @@
 // Makes up the clauses of a sentence.
 import random
 import ./ink
-import ./lexicon { Adjective, Adverb, Case, Form, Noun, Preposition, Verb }
+import ./lexicon { Adjective, Adverb, Case, Form, Living, Noun, Preposition, Verb }
+import ./recast
 import ./sentence { Clause, Link, Phrase }
 
 // No noun is used twice, so that each color has one owner. The main clause needs four of the 24
@@ -17,7 +18,7 @@ type Author {
   hues: List<ink.Hue> = [],  // those of the nouns that are in the sentence
 }
 
-pub fn make_up(nesting: Nesting, seed: Int) -> List<Clause> {
+pub fn make_up(nesting: Nesting, seed: Int, subject: Living? = none) -> List<Clause> {
   claim result.size == nesting + 1
 
   // Each pronoun stands for the noun that's just before it.
@@ -28,9 +29,15 @@ pub fn make_up(nesting: Nesting, seed: Int) -> List<Clause> {
       and noun == before[before.size - 1].noun
   }
 
+  clauses = improvise(nesting, seed)
+  if subject is some(chosen) { recast.with_subject(clauses, chosen) } else { clauses }
+}
+
+// The seed's own story, whose subject is a person.
+fn improvise(nesting: Nesting, seed: Int) -> List<Clause> {
   var rng = random.new(seed)
   nouns = shuffled(edit rng, Noun.all)
-  verbs = shuffled(edit rng, Verb.all)
+  verbs = shuffled(edit rng, Verb.all.filter(verb => verb != :devoured))
   adjectives = shuffled(edit rng, Adjective.all)
   var author = Author { rng, nouns, verbs, adjectives }
 

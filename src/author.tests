@@ -1,7 +1,11 @@
 import ./teacher
 
+fn living() -> List<Living> { Noun.all.filter_map(noun => Living.of(noun)) }
+
+// Each seed's own sentence, and then one with a chosen subject.
 fn homework(nesting: Nesting) -> List<List<sentence.Word>> {
   List.filled_by(150, seed => sentence.words(make_up(nesting, seed)))
+    + List.filled_by(150, seed => sentence.words(make_up(nesting, seed, living()[seed % 12])))
 }
 
 test "the German and its translation are correct, at every depth" {
@@ -65,10 +69,56 @@ test "the plum cake may meet any fate" {
     if clause.phrases.last()?.noun == :plum_cake { fates.add(clause.verb) }
   }
 
-  expect fates.size == Verb.all.count(verb => verb.form == :participle)
+  expect fates == Set.of(Verb.all.filter(verb => verb.form == :participle and verb != :devoured))
 }
 
 test "a sentence of up to eight nouns has no two of one hue" (seed: Int) {
   nouns = make_up(each(0..=2), seed).flat_map(clause => clause.phrases.map(phrase => phrase.noun))
   expect Set.of(nouns.map(noun => ink.color_of(noun).hue)).size == nouns.size
+}
+
+// The ticket's rule, carried out on the words of the English line.
+fn english_with_subject(line: Str, chosen: Str) -> Text {
+  var words = line.replace(",", " ,").words().map(word => "{word}")
+  subject = words.find_where(word => Noun.all.any(noun => noun.english == word))
+    else panic("there's a subject")
+
+  if words.find(chosen) is some(at) { words.swap(subject, at) } else { words[subject] = chosen }
+  words.join(" ").replace(" ,", ",")
+}
+
+test "a chosen subject changes only those nouns of the English, and the German follows" (
+  nesting: Nesting,
+  seed: Int,
+) {
+  own = sentence.english(sentence.words(make_up(nesting, seed)))
+  for chosen in living() {
+    words = sentence.words(make_up(nesting, seed, chosen))
+    expect sentence.english(words) == english_with_subject(own, chosen.english)
+    teacher.mark(sentence.german(words), sentence.english(words))
+
+    nouns = words.filter(word => word.role is :noun(_)).map(word => word.english)
+    expect nouns[0] == chosen.english and Set.of(nouns).size == nouns.size
+  }
+}
+
+test "choosing the seed's own subject changes nothing" (nesting: Nesting, seed: Int) {
+  own = make_up(nesting, seed)
+  expect make_up(nesting, seed, own[0].phrases[0].noun) == own
+}
+
+test "a pronoun agrees with the noun that has moved in before it" {
+  expect sentence.german(sentence.words(make_up(2, 11, :dachshund)))
+    == "Neulich hat der ahnungslose Dackel wegen der Leiter neben dem Frosch die Badewanne, "
+      + "die die Gans hinter der Hexe, die neben dem Schwein den wackligen Schirm "
+      + "stahl, kitzelte, geerbt."
+}
+
+test "an animal eats as an animal does, and a person as a person, in the same English" {
+  (chosen, ending) =
+    each((Noun.pig, "die Kuckucksuhr gefressen."), (Noun.aunt, "die Kuckucksuhr gegessen."))
+
+  words = sentence.words(make_up(0, 17, chosen))
+  expect sentence.german(words).ends_with(ending)
+  expect sentence.english(words).ends_with("the cuckoo-clock eaten.")
 }

@@ -35,6 +35,8 @@ pub table Noun | gender: Gender | plain: Str | oblique: Str | possessive: Str | 
 
 pub fn Noun.is_alive(self) -> Bool { @kind != :thing }
 
+pub type Living = Noun where it.is_alive()
+
 pub fn Noun.german(self, case: Case) -> Str {
   match case {
     :nominative => @plain
@@ -126,6 +128,7 @@ pub table Verb | german: Str  | english: Str | form: Form {
   bought       | "gekauft"    | "bought"     | :participle
   insulted     | "beleidigt"  | "insulted"   | :participle
   eaten        | "gegessen"   | "eaten"      | :participle
+  devoured     | "gefressen"  | "eaten"      | :participle
   married      | "geheiratet" | "married"    | :participle
   arrested     | "verhaftet"  | "arrested"   | :participle
   ironed       | "gebügelt"   | "ironed"     | :participle
@@ -149,4 +152,9 @@ pub table Verb | german: Str  | english: Str | form: Form {
   brought      | "brachte"    | "brought"    | :giving
   promised     | "versprach"  | "promised"   | :giving
   owed         | "schuldete"  | "owed"       | :giving
+}
+
+// German has one word for a person's eating, and another for an animal's.
+pub fn Verb.done_by(self, subject: Noun) -> Verb {
+  if self == :eaten and subject.kind == :animal { :devoured } else { self }
 }
