@@ -1,11 +1,12 @@
 import ./teacher
 
-fn living() -> List<Living> { Noun.all.filter_map(noun => Living.of(noun)) }
-
 // Each seed's own sentence, and then one with a chosen subject.
 fn homework(nesting: Nesting) -> List<List<sentence.Word>> {
-  List.filled_by(150, seed => sentence.words(make_up(nesting, seed)))
-    + List.filled_by(150, seed => sentence.words(make_up(nesting, seed, living()[seed % 12])))
+  living = lexicon.living()
+  List.filled_by(150, seed => sentence.words(make_up(nesting, seed))) + List.filled_by(
+    150,
+    seed => sentence.words(make_up(nesting, seed, living[seed % living.size])),
+  )
 }
 
 test "the German and its translation are correct, at every depth" {
@@ -92,7 +93,7 @@ test "a chosen subject changes only those nouns of the English, and the German f
   seed: Int,
 ) {
   own = sentence.english(sentence.words(make_up(nesting, seed)))
-  for chosen in living() {
+  for chosen in lexicon.living() {
     words = sentence.words(make_up(nesting, seed, chosen))
     expect sentence.english(words) == english_with_subject(own, chosen.english)
     teacher.mark(sentence.german(words), sentence.english(words))

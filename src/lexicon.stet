@@ -37,6 +37,13 @@ pub fn Noun.is_alive(self) -> Bool { @kind != :thing }
 
 pub type Living = Noun where it.is_alive()
 
+pub fn living() -> List<Living> { Noun.all.filter_map(noun => Living.of(noun)) }
+
+// Takes its German name or its English one, spelled exactly.
+pub fn find_living(name: Str) -> Living? {
+  living().first_where(noun => name == noun.plain or name == noun.english)
+}
+
 pub fn Noun.german(self, case: Case) -> Str {
   match case {
     :nominative => @plain

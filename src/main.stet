@@ -1,7 +1,8 @@
 import cli
 import io
+import system
 import ./author
-import ./lexicon { Noun }
+import ./lexicon { Living, Noun }
 import ./loading { Layer }
 import ./marker
 import ./palette
@@ -12,19 +13,25 @@ import ./sentence
 data Options {
   nested: author.Nesting = 2,  // how many clauses to nest in the main one
   seed: Int?,                  // the same seed gives the same drawing; random if left out
+  subject: cli.AnyText?,       // who did it: a person or an animal, such as Dackel or dachshund
   out: cli.File?,              // where to save the SVG; printed if left out
   pens: cli.File?,             // your markers, each on a line such as "#00b0f0 cyan"
   list: Bool,                  // print which pens to load, in place of the SVG
 }
 
 Options is cli.Cli {
-  nested as "-n --nested N", seed as "-s --seed N", out as "-o --out FILE", pens as "--pens FILE"
+  nested as "-n --nested N",
+  seed as "-s --seed N",
+  subject as "--subject NOUN",
+  out as "-o --out FILE",
+  pens as "--pens FILE"
 }
 
 fn main() -> u8 {
   options = cli.read<Options>("wait-for-the-verb") catch e { return cli.report(e) }
+  subject = read_subject(options.subject) catch e { return cli.report(e) }
   seed = options.seed else Random.below(100_000)
-  drawing = picture.compose(options.nested, seed)
+  drawing = picture.compose(options.nested, seed, subject)
   layers = choose_layers(drawing.nouns(), options.pens) catch e {
     return match e {
       io.Error(reason) => io.report(1, "wait-for-the-verb: {reason}")
@@ -41,6 +48,13 @@ fn main() -> u8 {
     "{sentence.german(drawing.words)}\n{sentence.english(drawing.words)}\n(seed {seed})"
   )
   0
+}
+
+fn read_subject(name: cli.AnyText?) -> Living? {
+  given = try name
+  if lexicon.find_living(given.text()) is some(noun) { return noun }
+  names = system.unquoted_line(lexicon.living().map(noun => noun.plain).join(", "))
+  fail cli.invalid("wait-for-the-verb", "--subject has to be one of {names}")
 }
 
 fn choose_layers(nouns: [Noun], pens: cli.File?) -> List<Layer> {

@@ -197,3 +197,210 @@ test "a refusal prints nothing, and leaves the file at --out as it was" with sce
     expect read_file("verb.svg") == "an earlier drawing"
   })
 }
+
+// Checks the list, and gives the German.
+fn german_with_list(arguments: Str, layers: Str) -> Text {
+  listed = run_command(arguments)
+  expect listed.exit_code == 0 and listed.stdout == layers
+  [german, english, _] = listed.stderr.lines() else panic("there are three lines")
+  teacher.mark(german, english)
+  german
+}
+
+test "a subject that isn't in the sentence takes the old one's place" with scenarios {
+  with_tool(() => {
+    german = german_with_list(
+      "-s 11 --subject Eule --list",
+      """
+        1 gold marker: Gans
+        2 sienna marker: Dackel
+        3 rose marker: Schwein
+        4 lime marker: Frosch
+        5 umber marker: Eule
+        6 orange marker: Leiter
+        7 vermilion marker: Schirm
+        8 sky marker: Badewanne
+        9 gray fineliner
+        10 black fineliner
+
+        """,
+    )
+    expect german
+      == "Neulich hat die ahnungslose Eule wegen der Leiter neben dem Frosch die Badewanne, die"
+        + " die Gans hinter dem Dackel, der neben dem Schwein den wackligen Schirm stahl, "
+        + "kitzelte, geerbt."
+  })
+}
+
+test "one that's in it changes places with the old one, and markers go by the new sentence"
+    with scenarios {
+  with_tool(() => {
+    write_file("box.txt", four_markers)
+    german = german_with_list(
+      "-s 11 --subject Dackel --pens box.txt --list",
+      """
+        1 yellow marker: Leiter (with brown), Frosch (with cyan), Gans, Schirm (with magenta)
+        2 cyan marker: Frosch (with yellow), Badewanne, Hexe (with magenta)
+        3 magenta marker: Hexe (with cyan), Schwein, Schirm (with yellow)
+        4 brown marker: Dackel, Leiter (with yellow)
+        5 gray fineliner
+        6 black fineliner
+
+        """,
+    )
+    expect german
+      == "Neulich hat der ahnungslose Dackel wegen der Leiter neben dem Frosch die Badewanne, "
+        + "die die Gans hinter der Hexe, die neben dem Schwein den wackligen Schirm stahl, "
+        + "kitzelte, geerbt."
+  })
+}
+
+test "a subject may be named in English" with scenarios {
+  with_tool(() => {
+    german = german_with_list(
+      "-n 0 -s 1 --subject pig --list",
+      """
+        1 ultramarine marker: Matrose
+        2 rose marker: Schwein
+        3 umber marker: Eule
+        4 orange marker: Leiter
+        5 vermilion marker: Schirm
+        6 emerald marker: Kaktus
+        7 gray fineliner
+        8 black fineliner
+
+        """,
+    )
+    expect german
+      == "Leider hat das Schwein trotz des Kaktus wegen der Leiter hinter dem Schirm auf der "
+        + "schläfrigen Eule den Matrosen geküsst."
+  })
+}
+
+test "a chosen subject keeps its usual color" with scenarios {
+  with_tool(() => {
+    german = german_with_list(
+      "-n 0 -s 4 --subject Schnecke --list",
+      """
+        1 magenta marker: Tante
+        2 ultramarine marker: Matrose
+        3 sienna marker: Dackel
+        4 coral marker: Schnecke
+        5 vermilion marker: Schirm
+        6 emerald marker: Kaktus
+        7 gray fineliner
+        8 black fineliner
+
+        """,
+    )
+    expect german
+      == "Natürlich hat die Schnecke trotz des Dackels mit dem ahnungslosen Matrosen ohne den "
+        + "Kaktus neben dem Schirm die Tante gebügelt."
+  })
+}
+
+test "a subject can be chosen when every noun is in the sentence" with scenarios {
+  with_tool(() => {
+    german = german_with_list(
+      "-n 10 -s 3 --subject König --list",
+      """
+        1 magenta marker: Tante
+        2 mint marker: Koch
+        3 crimson marker: König
+        4 violet marker: Hexe
+        5 ultramarine marker: Matrose
+        6 gold marker: Gans
+        7 sienna marker: Dackel
+        8 rose marker: Schwein
+        9 coral marker: Schnecke
+        10 cornflower marker: Elefant
+        11 lime marker: Frosch
+        12 umber marker: Eule
+        13 orange marker: Leiter
+        14 plum marker: Pflaumenkuchen
+        15 vermilion marker: Schirm
+        16 lilac marker: Klavier
+        17 emerald marker: Kaktus
+        18 olive marker: Kuckucksuhr
+        19 teal marker: Gießkanne
+        20 ochre marker: Brezel
+        21 wine marker: Sofa
+        22 petrol marker: Fahrrad
+        23 lemon marker: Stiefel
+        24 sky marker: Badewanne
+        25 gray fineliner
+        26 black fineliner
+
+        """,
+    )
+    expect german.contains("hat der König trotz")
+  })
+}
+
+test "a subject's English name gives its German one in the list" with scenarios {
+  with_tool(() => {
+    german = german_with_list(
+      "-n 0 -s 2 --subject king --list",
+      """
+        1 magenta marker: Tante
+        2 crimson marker: König
+        3 gold marker: Gans
+        4 cornflower marker: Elefant
+        5 olive marker: Kuckucksuhr
+        6 teal marker: Gießkanne
+        7 gray fineliner
+        8 black fineliner
+
+        """,
+    )
+    expect german
+      == "Leider hat der König ohne die wacklige Kuckucksuhr hinter der Gießkanne unter dem "
+        + "ahnungslosen Elefanten auf der Tante die höfliche Gans geküsst."
+  })
+}
+
+const subjects = """
+  Tante=aunt Koch=cook König=king Hexe=witch Matrose=sailor Gans=goose Dackel=dachshund Schwein=pig
+  Schnecke=snail Elefant=elephant Frosch=frog Eule=owl
+  """
+
+test "each of the twelve can be named in German or in English" with scenarios {
+  with_tool(() => {
+    for pair in subjects.words() {
+      (german, some(english)) = pair.cut('=') else panic("each has two names")
+      listed = run_command("-n 0 -s 1 --list --subject {german}")
+      expect listed.exit_code == 0 and listed.stderr.words().get(3) == german
+      expect run_command("-n 0 -s 1 --list --subject {english}") == listed
+    }
+  })
+}
+
+test "the SVG is the chosen subject's, by either name" with scenarios {
+  with_tool(() => {
+    drawing = picture.compose(0, 17, :pig)
+    svg = drawing.svg(loading.usual(drawing.nouns()))
+    expect run_command("-n 0 -s 17 --subject {each("Schwein", "pig")}").stdout == svg
+  })
+}
+
+test "any other subject is refused, with the twelve names, and nothing is printed or saved"
+    with scenarios {
+  with_tool(() => {
+    write_file("verb.svg", "an earlier drawing")
+    refusal = "wait-for-the-verb: --subject has to be one of Tante, Koch, König, Hexe, Matrose, "
+      + "Gans, Dackel, Schwein, Schnecke, Elefant, Frosch, Eule (see --help)\n"
+    name = each("Leiter", "ladder", "dackel", "King", "Matrosen", "Koenig", "Dack", "-pig", "''")
+    for output in ["", "--list", "--out verb.svg", "--list --out verb.svg"] {
+      expect run_command("-s 11 --subject {name} {output}")
+        == CommandResult { exit_code: 2, stderr: refusal }
+    }
+
+    expect read_file("verb.svg") == "an earlier drawing"
+  })
+}
+
+test "the help has --subject" with scenarios {
+  with_tool(() => {
+    expect run_command("--help").stdout.contains("--subject NOUN")
+  })
+}

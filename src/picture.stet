@@ -9,7 +9,7 @@ import ./geometry { Point, Pose, point }
 import ./glimpse { Glimpse }
 import ./heap { Heap }
 import ./ink { Ink, Mark }
-import ./lexicon { Noun }
+import ./lexicon { Living, Noun }
 import ./loading { Layer }
 import ./plot { Paper, Plot }
 import ./racket { Noise }
@@ -25,6 +25,7 @@ import ./victim { Victim }
 // What happens where. The dashes are in the order of the heap's arrivals.
 pub data Picture {
   seed: Int,
+  subject: Living?,  // if it was chosen
   words: List<Word>,
   town: Street,
   victims: List<Victim>,
@@ -34,9 +35,9 @@ pub data Picture {
   noises: List<Noise>,
 }
 
-pub fn compose(nesting: author.Nesting, seed: Int) -> Picture {
+pub fn compose(nesting: author.Nesting, seed: Int, subject: Living? = none) -> Picture {
   // The verbs land innermost first, each wearing a bit of every noun of its clause and no other.
-  spec story = author.make_up(nesting, seed)
+  spec story = author.make_up(nesting, seed, subject)
   claim result.pile.arrivals.size == nesting + 1
   claim every depth, clause in story {
     arrival = result.pile.arrivals[nesting - depth]
@@ -64,7 +65,7 @@ pub fn compose(nesting: author.Nesting, seed: Int) -> Picture {
 
   claim every seen in result.glimpses { seen.is_true_to(result.dashes) }
 
-  clauses = author.make_up(nesting, seed)
+  clauses = author.make_up(nesting, seed, subject)
   words = sentence.words(clauses)
   var rng = random.stream(seed, 1)
   unplaced = heap.pile(errands(clauses).reversed(), edit rng)
@@ -88,7 +89,7 @@ pub fn compose(nesting: author.Nesting, seed: Int) -> Picture {
   var sky = Sky { town, taken: standing.map(sketch.bounds) + [pile.bounds()], traffic }
   glimpses = glimpse.catch_all(dashes, edit sky, edit rng)
   noises = racket.of(dashes[nesting], edit sky, edit rng)
-  Picture { seed, words, town, victims, pile, dashes, glimpses, noises }
+  Picture { seed, subject, words, town, victims, pile, dashes, glimpses, noises }
 }
 
 fn beds(town: Street) -> List<Sketch> {
@@ -138,8 +139,15 @@ pub fn Picture.marks(self, edit rng: random.Rng) -> List<Mark> {
   sketch.draw(edit marks, heap.period(@town), :black, edit rng)
   @pile.draw(edit marks, edit rng)
   for noise in @noises { sketch.write(edit marks, noise.lines, :black) }
-  scenery.write(edit marks, @town, "seed {@seed}, nested {@dashes.size - 1}", edit rng)
+  scenery.write(edit marks, @town, @signature(), edit rng)
   marks + Ink.pencil.marks(@dashes.map(each_dash => each_dash.route))
+}
+
+// All that's needed to make the drawing again.
+fn Picture.signature(self) -> Text {
+  var note = "seed {@seed}, nested {@dashes.size - 1}"
+  if @subject is some(chosen) { note += ", subject {chosen.plain}" }
+  note
 }
 
 // The pens are as wide on any paper, so a drawing that's shrunk any further would clog up.
