@@ -4,7 +4,7 @@ import random
 import ./author
 import ./costume { Bit, Figure }
 import ./dash { Dash }
-import ./lexicon { Noun }
+import ./lexicon { Living, Noun }
 import ./loading
 import ./art/verbs
 import ./geometry { Bounds, Line, Point, Pose, point }
@@ -25,8 +25,8 @@ fn lines_in(marks: [Mark], pen: Ink) -> List<Line> {
   marks.filter(mark => mark.ink == pen).map(mark => mark.line)
 }
 
-fn Page.new(nesting: author.Nesting, seed: Int) -> Page {
-  drawing = picture.compose(nesting, seed)
+fn Page.new(nesting: author.Nesting, seed: Int, subject: Living? = none) -> Page {
+  drawing = picture.compose(nesting, seed, subject)
 
   // These are the very strokes that `plot` draws, after it has drawn a number for the hills.
   var rng = random.stream(seed, 2)
@@ -229,14 +229,15 @@ fn Page.check_likenesses(self) {
   }
 }
 
-// The title, the signature and the noises are there, and a curb runs above and below every word.
+fn Page.signature(self) -> Text {
+  text_of(@in_pencil.filter(word => word.box.top > @drawing.town.height - 20))
+}
+
+// The title and the noises are there, and a curb runs above and below every word.
 fn Page.check_scenery(self) {
   town = @drawing.town
   title = @in_black.filter(word => word.box.bottom < town.rows[0].ceiling)
   expect text_of(title) == "Wait for the Verb"
-
-  signature = @in_pencil.filter(word => word.box.top > town.height - 20)
-  expect text_of(signature) == "seed {@drawing.seed}, nested {@drawing.dashes.size - 1}"
 
   black = @survey(:black, 0.5)
   noises = @drawing.noises.flat_map(noise => noise.lines)
@@ -362,8 +363,10 @@ fn Page.check_routes_are_dry(self) {
   }
 }
 
-fn inspect(nesting: author.Nesting, seed: Int) {
-  page = Page(nesting, seed)
+fn inspect(nesting: author.Nesting, seed: Int, subject: Living? = none) {
+  page = Page(nesting, seed, subject)
+  choice = subject.map(noun => ", subject {noun.plain}") else ""
+  expect page.signature() == "seed {seed}, nested {nesting}{choice}"
   page.check_street()
   page.check_heap_shirts()
   page.check_suspense()
@@ -386,6 +389,29 @@ test "a page keeps every rule, at every depth" {
 test "so does the page of any seed, with little nesting" (seed: Int) {
   set_time_limit(120s)
   inspect(seed.floor_mod(3), seed)
+}
+
+test "so does a page with each subject that can be chosen" {
+  set_time_limit(120s)
+  at = each(0..12)
+  inspect(at % 11, 17 + at, lexicon.living()[at])
+}
+
+test "so does the smallest page, with the longest note at its foot" {
+  inspect(0, Int.min_value(), :snail)
+}
+
+test "the note at the foot names the chosen subject, even if it's the seed's own" {
+  (subject, name) = each((Noun.dachshund, "Dackel"), (Noun.witch, "Hexe"), (Noun.king, "König"))
+  expect Page(2, 11, subject).signature() == "seed 11, nested 2, subject {name}"
+}
+
+test "an animal that eats has gefressen on the street and on top of the heap" {
+  page = Page(2, 17, :dachshund)
+  expect text_of(page.german()).starts_with("Gestern hat der Dackel ")
+  expect text_of(page.german()).ends_with(", gefressen.")
+  expect text_of(page.worn_by(page.drawing.pile.arrivals[2].figure)) == "gefressen"
+  inspect(2, 17, :dachshund)
 }
 
 test "a verb's word is whole, though another verb's bits reach over its nightshirt" {
