@@ -22,12 +22,13 @@ pub fn make_up(nesting: Nesting, seed: Int, subject: Living? = none) -> List<Cla
   claim result.size == nesting + 1
 
   // Each pronoun stands for the noun that's just before it.
-  claim every depth in 1..result.size {
-    before = result[depth - 1].phrases
-    before.size >= 1
-      and result[depth].opening is :pronoun(noun, _)
-      and noun == before[before.size - 1].noun
-  }
+  claim sentence.pronouns_follow_their_nouns(result)
+
+  // The chosen noun is the main clause's subject, and is nowhere else in the story.
+  claim if subject is some(chosen) { sentence.is_only_the_subject(result, chosen) }
+
+  // No animal is said to eat as a person does, nor a person as an animal does.
+  claim result[0].verb != if result[0].phrases[0].noun.kind == :animal { :eaten } else { :devoured }
 
   clauses = improvise(nesting, seed)
   if subject is some(chosen) { recast.with_subject(clauses, chosen) } else { clauses }
@@ -35,6 +36,12 @@ pub fn make_up(nesting: Nesting, seed: Int, subject: Living? = none) -> List<Cla
 
 // The seed's own story, whose subject is a person.
 fn improvise(nesting: Nesting, seed: Int) -> List<Clause> {
+  claim result.size == nesting + 1
+  claim sentence.pronouns_follow_their_nouns(result)
+  claim result[0].phrases.size >= 1 and result[0].phrases[0].noun.kind == :person
+  claim sentence.is_only_the_subject(result, result[0].phrases[0].noun)
+  claim result[0].verb != :devoured
+
   var rng = random.new(seed)
   nouns = shuffled(edit rng, Noun.all)
   verbs = shuffled(edit rng, Verb.all.filter(verb => verb != :devoured))
@@ -44,11 +51,18 @@ fn improvise(nesting: Nesting, seed: Int) -> List<Clause> {
   // Every clause needs somebody alive, so those are cast before they can be used up as objects.
   subject = author.cast(noun => noun.kind == :person)
   var actors = List<Noun>()
-  for _ in 0..nesting { actors.push(author.cast(noun => noun.is_alive())) }
+  for _ in 0..nesting {
+    invariant not author.nouns.has(subject) and not actors.has(subject)
+
+    actors.push(author.cast(noun => noun.is_alive()))
+  }
 
   // With little nesting, more circumstances keep the sentence long.
   var clauses: List<Clause> = [author.main_clause(subject, circumstances: max(2, 4 - nesting))]
   for actor in actors {
+    invariant not author.nouns.has(subject) and sentence.is_only_the_subject(clauses, subject)
+    invariant sentence.pronouns_follow_their_nouns(clauses)
+
     phrases = clauses[clauses.size - 1].phrases
     clauses.push(author.relative_clause(phrases[phrases.size - 1].noun, actor))
   }
@@ -90,8 +104,18 @@ fn Author.phrase_of_anything(edit self, link: Link) -> Phrase {
 }
 
 fn Author.main_clause(edit self, subject: Noun, circumstances: Size) -> Clause {
+  claim every noun in @nouns { (old @nouns).has(noun) }
+  claim result.phrases.size >= 1
+    and result.phrases[0].link == :bare(:nominative)
+    and result.phrases[0].noun == subject
+  claim every at in 1..result.phrases.size { (old @nouns).has(result.phrases[at].noun) }
+  claim (old @verbs).has(result.verb)
+
   var phrases: List<Phrase> = [@phrase(:bare(:nominative), subject)]
   for preposition in @rng.sample(Preposition.all, circumstances).sorted_by(p => Int(p)) {
+    invariant every noun in @nouns { (old @nouns).has(noun) }
+    invariant every at in 1..phrases.size { (old @nouns).has(phrases[at].noun) }
+
     phrases.push(@phrase_of_anything(:after(preposition)))
   }
 
@@ -101,6 +125,10 @@ fn Author.main_clause(edit self, subject: Noun, circumstances: Size) -> Clause {
 }
 
 fn Author.relative_clause(edit self, head: Noun, actor: Noun) -> Clause {
+  claim every noun in @nouns { (old @nouns).has(noun) }
+  claim result.opening is :pronoun(noun, _) and noun == head and result.phrases.size == 2
+  claim every phrase in result.phrases { phrase.noun == actor or (old @nouns).has(phrase.noun) }
+
   preposition = Preposition.all[@rng.below(Preposition.all.size)]
   can_give = @verbs.any(verb => verb.form == :giving)
 

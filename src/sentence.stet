@@ -12,6 +12,25 @@ pub type Opening =
 
 pub data Clause { opening: Opening, phrases: List<Phrase>, verb: Verb }
 
+pub spec fn pronouns_follow_their_nouns(clauses: [Clause]) -> Bool {
+  every depth in 1..clauses.size {
+    before = clauses[depth - 1].phrases
+    before.size >= 1
+      and clauses[depth].opening is :pronoun(noun, _)
+      and noun == before[before.size - 1].noun
+  }
+}
+
+// The main clause's first phrase is in the nominative, and it alone has this noun.
+pub spec fn is_only_the_subject(clauses: [Clause], noun: Noun) -> Bool {
+  clauses.size >= 1
+    and clauses[0].phrases.size >= 1
+    and clauses[0].phrases[0].link == :bare(:nominative)
+    and every depth, clause in clauses {
+      every at, phrase in clause.phrases { (phrase.noun == noun) == (depth == 0 and at == 0) }
+    }
+}
+
 pub type Role =
   | filler
   | bed  // A clause's verb sets out from here.
