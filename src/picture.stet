@@ -71,6 +71,10 @@ pub fn compose(nesting: author.Nesting, seed: Int, subject: Living? = none) -> P
   unplaced = heap.pile(errands(clauses).reversed(), edit rng)
   town = street.lay_out(words, unplaced.room())
   pile = unplaced.placed(town)
+  prove every depth in 0..clauses.size {
+    pile.arrivals[nesting - depth].figure.worn() == errands(clauses)[depth].victims
+  }
+
   victims = victim.line_up(town, edit rng)
 
   // The last verb to set out is the first to land.
@@ -99,6 +103,13 @@ fn beds(town: Street) -> List<Sketch> {
 
 // A clause includes those that are nested in it.
 fn errands(clauses: [Clause]) -> List<heap.Errand> {
+  claim result.size == clauses.size
+  claim every depth, errand in result {
+    errand.verb == clauses[depth].verb
+      and errand.victims
+        == clauses[depth..].flat_map(inner => inner.phrases.map(phrase => phrase.noun))
+  }
+
   List.filled_by(clauses.size, depth => heap.Errand {
     verb: clauses[depth].verb,
     victims: clauses[depth..].flat_map(clause => clause.phrases.map(phrase => phrase.noun)),
