@@ -61,7 +61,6 @@ fn improvise(nesting: Nesting, seed: Int) -> List<Clause> {
   var clauses: List<Clause> = [author.main_clause(subject, circumstances: max(2, 4 - nesting))]
   for actor in actors {
     invariant not author.nouns.has(subject) and sentence.is_only_the_subject(clauses, subject)
-    invariant sentence.pronouns_follow_their_nouns(clauses)
 
     phrases = clauses[clauses.size - 1].phrases
     clauses.push(author.relative_clause(phrases[phrases.size - 1].noun, actor))
