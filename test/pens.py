@@ -84,6 +84,7 @@ seven = {
 check(dict(list(seven.items())[:3]), "-n", "0", "-s", "340")
 check(dict(list(seven.items())[:4]), "-n", "3", "-s", "11")
 check(seven, "-n", "10", "-s", "3")
+check(seven, "-n", "10", "-s", "17", "--subject", "König")
 
 # There's no limit on the number of markers.
 check({f"no. {at}": f"#{at * 167:06x}" for at in range(100_000)}, "-n", "10", "-s", "1")
