@@ -18,3 +18,19 @@ The other gaps that README.md and NOTES.md name are ones that the owner has alre
 - Files of markers that are empty, cut short, in UTF-16 or Latin-1, reached by a link or a pipe, 300,000 lines long, or the program's own SVG. Misspelled subjects, and seeds and depths out of range.
 - Saving through a link, to a pipe, to a missing folder, and from four runs at once. A save that fails partway leaves the old file whole.
 - The dictionary and its endings were read through, and two rendered pages were looked at. Nothing was plotted, and no German speaker took part.
+
+## 2027-01-07, of 9b11f85
+
+**No bug found.** This review looked where the one above didn't. That one's two questions are still open.
+
+### For the owner to decide
+1. **Should the number of marker strokes on one spot be limited, or warned of?** With `-n 10 -s 3`, up to 18 strokes cross one spot. With the seven markers red `#e02020`, orange `#ff8800`, yellow `#ffe000`, green `#20a040`, blue `#2060e0`, violet `#8030c0` and sky `#40b8f0`, it's 31, and over 100 cm² get ten or more. On a screen the lower lanes are then close to black, and thin paper might soak through. `--seed 11` has at most 10, or 18 with README.md's four markers. No rule sets a limit, and README.md says only that mixes are darker. Try a deep drawing on scrap paper first.
+
+### What was tried
+- The saved SVGs of 2,399 runs, at every depth, with seeds from the whole 64-bit range, and a third of them with `--pens`. Each is well-formed XML, has no empty layer and has one long gray line for each verb. No ink comes within 7 mm of the paper's edge.
+- Those same runs are byte for byte as in a build from before `--subject`, or for a third of them, from before `--pens`. 40 runs without a seed were made again exactly from the seed that they printed, in another locale and on one core.
+- The plans of 142,000 drawings, at every depth. No route ran over the English, the title, a sound word, a star or any word in the heap. None touched the paint of a noun outside its clause, or ended away from the heap, and no heap overlapped a noun.
+- In four of those plans, a loop in the lane grazes the top of a noun that its verb hits only later, for 3 mm at most. `-n 8 -s 21` does so at the ladder. That's the gap that README.md names, of a route crossing a noun's own wash.
+- Every Unicode character in a marker's name. Each one that's accepted comes out the same in the layer's label and in `--list`. The only ones refused beyond NOTES.md's list are U+10FE80 to U+10FEFF, which are for private use. Also 25 odd lines, with signs in the hex digits, stray white space, or a comment.
+- Repeated, empty and oddly written options, and `-` as a file. Saving to a folder, to a very long name, to a name that isn't UTF-8, and to /dev/stdout with `--list`. A full or closed standard output gives exit 1, and a replaced file keeps its permissions.
+- Four whole pages and three close-ups were looked at, up to `-n 10` with mixes. Nothing was plotted, and no German speaker took part.
