@@ -198,6 +198,37 @@ test "a refusal prints nothing, and leaves the file at --out as it was" with sce
   })
 }
 
+test "a drawing isn't saved over the file of markers" with scenarios {
+  with_tool(() => {
+    (pens, output) = each(
+      ("box.txt", "--out box.txt"),
+      ("box.txt", "--out ./box.txt"),
+      ("pens/box.txt", "--list --out ./pens/../pens/box.txt"),
+    )
+
+    write_file(pens, four_markers)
+    expect run_command("-s 11 --pens {pens} {output}") == CommandResult {
+      exit_code: 2,
+      stderr: "wait-for-the-verb: --out and --pens name the same file (see --help)\n",
+    }
+
+    expect read_file(pens) == four_markers
+  })
+}
+
+test "a file of markers that can't be read is reported as that, even if --out names it too"
+    with scenarios {
+  with_tool(() => {
+    write_file("pens/box.txt", four_markers)
+    for name in ["missing.txt", "pens"] {
+      unread = run_command("-s 11 --pens {name}")
+      expect unread.exit_code == 1 and run_command("-s 11 --pens {name} --out {name}") == unread
+    }
+
+    expect read_file("missing.txt") == none
+  })
+}
+
 // Checks the list, and gives the German.
 fn german_with_list(arguments: Str, layers: Str) -> Text {
   listed = run_command(arguments)
