@@ -27,6 +27,15 @@ Options is cli.Cli {
   pens as "--pens FILE"
 }
 
+// Nothing is saved over a file that was read, such as the markers, by any path or link.
+claim before io.save_or_print(out, _) {
+  every io.read(input, _) returned _ {
+    if out is some(output) { io.is_same_file(input, output) returned false }
+  }
+}
+
+claim never uses files except [io.read, io.is_same_file, io.save_or_print]
+
 fn main() -> u8 {
   options = cli.read<Options>("wait-for-the-verb") catch e { return cli.report(e) }
   subject = read_subject(options.subject) catch e { return cli.report(e) }
