@@ -16,6 +16,7 @@ None.
 10. With `--pens`, the drawing uses only those markers and the two fineliners, each loaded once. `--list` tells the truth about the drawing.
 11. The noun that `--subject` names is the main clause's subject, and is in the sentence just once.
 12. Without `--subject`, every SVG is byte for byte as it was before there was that option.
+13. Saving a drawing never changes the file of markers.
 
 ## Other rules
 - No noun appears twice, so that each color has one owner. That's why the 24 nouns allow ten nested clauses at most.
@@ -42,3 +43,4 @@ None.
 - A file of markers is UTF-8, and may start with a byte-order mark. A line is malformed if it isn't UTF-8, or if its name has a tab or another control character, a line separator, a mark that changes the text's direction, U+FFFE or U+FFFF. Tabs around a line are ignored as spaces are.
 - Names are compared exactly, so "Cyan" doesn't repeat "cyan". Colors are compared by value.
 - With `--list` and `--out`, the SVG is saved first, so nothing is listed if it can't be saved.
+- `--out` is refused if it's the `--pens` file, even by a hard link. That's checked once the file has been read, and before its lines are.

@@ -41,8 +41,9 @@ fn main() -> u8 {
   subject = read_subject(options.subject) catch e { return cli.report(e) }
   seed = options.seed else Random.below(100_000)
   drawing = picture.compose(options.nested, seed, subject)
-  layers = choose_layers(drawing.nouns(), options.pens) catch e {
+  layers = choose_layers(drawing.nouns(), options) catch e {
     return match e {
+      cli.Error(wrong) => cli.report(wrong)
       io.Error(reason) => io.report(1, "wait-for-the-verb: {reason}")
       marker.BadLine(bad) =>
         io.report(2, "wait-for-the-verb: --pens, line {bad.number}: {bad.problem.message}")
@@ -66,9 +67,14 @@ fn read_subject(name: cli.AnyText?) -> Living? {
   fail cli.invalid("wait-for-the-verb", "--subject has to be one of {names}")
 }
 
-fn choose_layers(nouns: [Noun], pens: cli.File?) -> List<Layer> {
-  file = pens else return loading.usual(nouns)
-  loading.with_markers(nouns, marker.read_all(io.read(file.path())))
+fn choose_layers(nouns: [Noun], options: Options) -> List<Layer> {
+  pens = options.pens else return loading.usual(nouns)
+  contents = io.read(pens.path())
+  if options.out is some(out) and io.is_same_file(pens.path(), out.path()) {
+    fail cli.invalid("wait-for-the-verb", "--out and --pens name the same file")
+  }
+
+  loading.with_markers(nouns, marker.read_all(contents))
 }
 
 // The list comes last, so that there's none for a drawing that couldn't be saved.
