@@ -170,6 +170,51 @@ test "markers that are as close to a noun, and as light, go by the file's order"
   })
 }
 
+test "white markers aren't used, alone or in a mix" with scenarios {
+  with_tool(() => {
+    box = "#ffffff white\n#00b0f0 cyan\n#f0209a magenta\n#F0F0F0 blender\n#ffe000 yellow\n"
+    expect list_with(box, "-n 0 -s 1") == """
+      1 yellow marker: Leiter, Schirm (with magenta), Eule (with cyan)
+      2 cyan marker: Matrose, Kaktus (with magenta), Eule (with yellow)
+      3 magenta marker: Kaktus (with cyan), Schirm (with yellow), Schwein
+      4 gray fineliner
+      5 black fineliner
+
+      """
+  })
+}
+
+test "a marker that's only a little darker is used" with scenarios {
+  with_tool(() => {
+    box = "#f0f0f0 mist\n#fffaef ivory\n#00b0f0 cyan\n#f0209a magenta\n"
+    expect list_with(box, "-n 0 -s 1") == """
+      1 ivory marker: Kaktus (with cyan), Leiter, Schirm (with magenta)
+      2 cyan marker: Matrose, Kaktus (with ivory), Eule (with magenta)
+      3 magenta marker: Schirm (with ivory), Eule (with cyan), Schwein
+      4 gray fineliner
+      5 black fineliner
+
+      """
+  })
+}
+
+test "a white marker doesn't count toward those needed, but its line is still checked"
+    with scenarios {
+  with_tool(() => {
+    (rest, message) = each(
+      ("", "this sentence needs 4 markers, not counting white ones"),
+      ("#804020 brown\n#FFFFFF chalk\n", "--pens, line 6: an earlier marker has this color"),
+      ("#804020 white\n", "--pens, line 5: an earlier marker has this name"),
+      ("#fefefe cyan\n", "--pens, line 5: an earlier marker has this name"),
+      ("#fefefe\n", "--pens, line 5: expected #, six hex digits, a space and a printable name"),
+    )
+
+    write_file("box.txt", "#ffffff white\n#00b0f0 cyan\n#f0209a magenta\n#ffe000 yellow\n{rest}")
+    expect run_command("-s 11 --pens box.txt --list")
+      == CommandResult { exit_code: 2, stderr: "wait-for-the-verb: {message}\n" }
+  })
+}
+
 test "a refusal prints nothing, and leaves the file at --out as it was" with scenarios {
   with_tool(() => {
     write_file("three.txt", "#00b0f0 cyan\n#f0209a magenta\n#ffe000 yellow\n")
