@@ -15,9 +15,17 @@ pub fn Rgb.hex(self) -> Text { "#{@red.hex(2)}{@green.hex(2)}{@blue.hex(2)}" }
 
 pub fn Rgb.lightness(self) -> Int { 3 * Int(@red) + 6 * Int(@green) + @blue }
 
+// It wouldn't show on the paper.
+pub fn Rgb.is_white(self) -> Bool { @red >= 240 and @green >= 240 and @blue >= 240 }
+
 pub data Marker { name: Text, color: Rgb }
 
-pub fn Marker.pen(self) -> Pen { ink.marker(@name, @color.hex()) }
+pub fn Marker.pen(self) -> Pen {
+  // A marker can only draw as a pen, so no noun is painted with a white one, alone or in a mix.
+  proved require not @color.is_white()
+
+  ink.marker(@name, @color.hex())
+}
 
 pub table Problem | message: LogLine {
   malformed       | "expected #, six hex digits, a space and a printable name"
