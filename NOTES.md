@@ -17,6 +17,7 @@ None.
 11. The noun that `--subject` names is the main clause's subject, and is in the sentence just once.
 12. Without `--subject`, every SVG is byte for byte as it was before there was that option.
 13. Saving a drawing never changes the file of markers.
+14. No noun is painted with a white marker, alone or in a mix.
 
 ## Other rules
 - No noun appears twice, so that each color has one owner. That's why the 24 nouns allow ten nested clauses at most.

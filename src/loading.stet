@@ -22,21 +22,26 @@ pub fn usual(nouns: [Noun]) -> List<Layer> {
 }
 
 // Takes the nouns in the sentence's order.
-pub fn with_markers(nouns: [Noun], markers: [Marker]) -> List<Layer> {
+pub fn with_markers(nouns: [Noun], owned: [Marker]) -> List<Layer> {
+  // It goes as if the white markers weren't there.
+  spec usable = owned.filter(one => not one.color.is_white())
+  claim fails == (palette.capacity(usable.size) < nouns.size)
+
   // Each marker in the order has one layer, and the fineliners have the only others. A marker draws
   // the whole of each noun whose paint it's in, and nothing else.
   claim if succeeds {
-    shares = palette.share_out(nouns, markers)
-    loaded = loading_order(shares, markers)
+    shares = palette.share_out(nouns, usable)
+    loaded = loading_order(shares, usable)
     result.size == loaded.size + 2
       and result[loaded.size].inks == [Ink.pencil]
       and result[loaded.size + 1].inks == [Ink.black]
       and every number, position in loaded {
-        identical(result[number].pen, markers[position].pen())
+        identical(result[number].pen, usable[position].pen())
           and draws_its_nouns(result[number].inks, position, nouns, shares)
       }
   }
 
+  markers = owned.filter(one => not one.color.is_white())
   paints = palette.share_out(nouns, markers)
   order = loading_order(paints, markers)
   order.map(at => Layer { pen: markers[at].pen(), inks: inks_of(at, nouns, paints) }) + fineliners()

@@ -5,7 +5,6 @@ import ./author
 import ./lexicon { Living, Noun }
 import ./loading { Layer }
 import ./marker
-import ./palette
 import ./picture { Picture }
 import ./sentence
 
@@ -47,8 +46,10 @@ fn main() -> u8 {
       io.Error(reason) => io.report(1, "wait-for-the-verb: {reason}")
       marker.BadLine(bad) =>
         io.report(2, "wait-for-the-verb: --pens, line {bad.number}: {bad.problem.message}")
-      palette.TooFew(lack) =>
-        io.report(2, "wait-for-the-verb: this sentence needs {lack.needed} markers")
+      Shortage(lack) => {
+        aside: LogLine = if lack.has_white { ", not counting white ones" } else { "" }
+        io.report(2, "wait-for-the-verb: this sentence needs {lack.needed} markers{aside}")
+      }
     }
   }
 
@@ -67,6 +68,8 @@ fn read_subject(name: cli.AnyText?) -> Living? {
   fail cli.invalid("wait-for-the-verb", "--subject has to be one of {names}")
 }
 
+type Shortage { needed: Int, has_white: Bool }
+
 fn choose_layers(nouns: [Noun], options: Options) -> List<Layer> {
   pens = options.pens else return loading.usual(nouns)
   contents = io.read(pens.path())
@@ -74,7 +77,10 @@ fn choose_layers(nouns: [Noun], options: Options) -> List<Layer> {
     fail cli.invalid("wait-for-the-verb", "--out and --pens name the same file")
   }
 
-  loading.with_markers(nouns, marker.read_all(contents))
+  markers = marker.read_all(contents)
+  loading.with_markers(nouns, markers) catch lack {
+    fail Shortage { needed: lack.needed, has_white: markers.any(one => one.color.is_white()) }
+  }
 }
 
 // The list comes last, so that there's none for a drawing that couldn't be saved.

@@ -3,7 +3,7 @@ import ./ink
 import ./lexicon { Noun }
 import ./marker { Marker, Rgb }
 
-// Markers go by their positions in the file, and a mix has its earlier one first.
+// Markers go by their positions in the list, and a mix has its earlier one first.
 pub type Paint = alone(Size) | mix(Size, Size)
 
 fn Paint.markers(self) -> (Size, Size) {
@@ -30,7 +30,7 @@ pub spec fn Paint.is_from(self, box_size: Int) -> Bool {
 }
 
 // So many markers make this many paints, alone and in pairs.
-spec fn capacity(markers: Int) -> Int { markers + markers * (markers - 1) / 2 }
+pub spec fn capacity(markers: Int) -> Int { markers + markers * (markers - 1) / 2 }
 
 pub data TooFew { needed: Int }
 

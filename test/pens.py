@@ -86,5 +86,14 @@ check(dict(list(seven.items())[:4]), "-n", "3", "-s", "11")
 check(seven, "-n", "10", "-s", "3")
 check(seven, "-n", "10", "-s", "17", "--subject", "König")
 
+# With white markers, the SVG is byte for byte as it is without them.
+four = dict(list(seven.items())[:4])
+saved = []
+for box in four, {"white": "#ffffff", **four, "blender": "#f0f0f0"}:
+    check(box, "-n", "2", "-s", "11")
+    with open("verb.svg", "rb") as file:
+        saved.append(file.read())
+assert saved[0] == saved[1]
+
 # There's no limit on the number of markers.
 check({f"no. {at}": f"#{at * 167:06x}" for at in range(100_000)}, "-n", "10", "-s", "1")
