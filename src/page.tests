@@ -4,6 +4,7 @@ import random
 import ./author
 import ./costume { Bit, Figure }
 import ./dash { Dash }
+import ./lanes
 import ./lexicon { Living, Noun }
 import ./loading
 import ./art/verbs
@@ -363,6 +364,25 @@ fn Page.check_routes_are_dry(self) {
   }
 }
 
+// On its way back along a lane, a verb's line touches no noun's outline or wash.
+fn Page.check_lanes_are_clear(self) {
+  ways = @drawing.dashes.flat_map(run => lanes.ways_back(@drawing.town, run.route))
+  for one in @drawing.victims {
+    body = sketch.bounds(one.parts).grown(0.4)
+    wash = lines_in(@marks, :paint(one.noun)).filter(line => line.all(at => body.has(at)))
+    near = ways
+      .flat_map(way => shape.clip(way, body.grown(2).outline(), :inside))
+      .flat_map(piece => geometry.subdivided(piece, 0.1))
+    for (pen, lines) in [
+      (Ink.black, one.parts.map(part => part.line)),
+      (Ink.paint(one.noun), wash),
+    ] {
+      inked = Survey(lines, (pen.pen().width + Ink.pencil.pen().width) / 2 / @scale())
+      expect near.first_where(at => inked.is_near(at)).map(at => "{one.noun} at {at}") == none
+    }
+  }
+}
+
 fn inspect(nesting: author.Nesting, seed: Int, subject: Living? = none) {
   page = Page(nesting, seed, subject)
   choice = subject.map(noun => ", subject {noun.plain}") else ""
@@ -378,6 +398,7 @@ fn inspect(nesting: author.Nesting, seed: Int, subject: Living? = none) {
   page.check_dashes()
   page.check_colors()
   page.check_routes_are_dry()
+  page.check_lanes_are_clear()
 }
 
 test "a page keeps every rule, at every depth" {
@@ -435,6 +456,14 @@ test "stray strokes and specks in the heap aren't read as letters" {
 test "the goose's gold stays off the lane by which the verb is still on its way to the goose" {
   Page(0, 340).check_routes_are_dry()
 }
+
+test "a loop that hangs from a lane keeps off the ladder's wet rail" {
+  Page(8, 21).check_lanes_are_clear()
+}
+
+test "and off the cactus's flower, which has no paint" { Page(8, 157).check_lanes_are_clear() }
+
+test "and off a wash that reaches past its outline" { Page(7, 6076).check_lanes_are_clear() }
 
 test "the curb goes behind a verb that's glimpsed in a bend" {
   Page(0, 20).check_nothing_shows_through()
