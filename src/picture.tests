@@ -1,5 +1,7 @@
 import ./geometry { Bounds, Line }
+import ./lanes
 import ./pratfall { Pratfall }
+import ./survey { Survey }
 
 // The space that each word and its translation take up.
 fn writing(town: Street) -> List<Bounds> {
@@ -97,6 +99,38 @@ test "no verb runs over the words" (nesting: author.Nesting, seed: Int) {
   words = writing(drawing.town)
   for run in drawing.dashes {
     expect run.route.first_where(at => words.any(box => box.has(at))) == none
+  }
+}
+
+// A whole drawing seldom has a low lane over a tall noun, so this makes nothing else.
+test "on the paper, no verb's ink touches a noun's on its way back along a lane" (
+  seed: Int,
+  width: lanes.Width,
+) {
+  set_time_limit(120s)
+  var rng = random.new(seed), marks = List<Mark>(), ways = List<Line>()
+  town = lanes.crowded_street(width, edit rng)
+  victims = victim.line_up(town, edit rng)
+  for one in victims {
+    sketch.draw(edit marks, one.parts, :paint(one.noun), edit rng)
+  }
+
+  for track in [0.0, 0.05, 0.1, 0.2] {
+    run = dash.run(town, town.places[0], victims, town.end() - point(0, 9), [], track, edit rng)
+    ways += lanes.ways_back(town, run.route)
+  }
+
+  expect ways.size == 4
+  scale = Picture { ..compose(0, 1), town }.paper().width / town.width
+  phase = rng.float() * tau
+  drawn = ways.map(way => way.map(at => bent(at, phase) * scale))
+  for is_paint in [true, false] {
+    pen = if is_paint { Ink.paint(:aunt).pen() } else { Ink.black.pen() }
+    pencil = Survey(drawn, (pen.width + Ink.pencil.pen().width) / 2)
+    for mark in marks.filter(mark => (mark.ink is :paint(_)) == is_paint) {
+      stroke = geometry.subdivided(mark.line, 0.3).map(at => bent(at, phase) * scale)
+      expect stroke.first_where(at => pencil.is_near(at)).map(at => "{mark.ink} at {at}") == none
+    }
   }
 }
 
