@@ -42,7 +42,7 @@ fn Page.new(nesting: author.Nesting, seed: Int, subject: Living? = none) -> Page
 }
 
 // How much it's shrunk to fit its paper. The pens are as wide at any scale.
-fn Page.scale(self) -> F64 { @drawing.paper().width / @drawing.town.width }
+fn Page.scale(self) -> F64 { @drawing.town.paper().width / @drawing.town.width }
 
 // The words that are between these depths below the upper curb, in the order of reading.
 fn Page.along_street(self, words: [Writing], top: F64, bottom: F64) -> List<Writing> {

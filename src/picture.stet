@@ -11,7 +11,7 @@ import ./heap { Heap }
 import ./ink { Ink, Mark }
 import ./lexicon { Living, Noun }
 import ./loading { Layer }
-import ./plot { Paper, Plot }
+import ./plot { Plot }
 import ./racket { Noise }
 import ./scenery
 import ./sentence { Clause, Word }
@@ -161,19 +161,9 @@ fn Picture.signature(self) -> Text {
   note
 }
 
-// The pens are as wide on any paper, so a drawing that's shrunk any further would clog up.
-const least_scale = 0.8
-
-pub fn Picture.paper(self) -> Paper {
-  Paper.all.first_where(paper => paper.width >= @town.width * least_scale) else {
-    panic("the longest sentence fits the largest paper")
-  }
-}
-
 pub fn Picture.plot(self) -> Plot {
-  paper = @paper()
-  scale = paper.width / @town.width
-  var sheet = Plot(paper), rng = random.stream(@seed, 2)
+  scale = @town.scale()
+  var sheet = Plot(@town.paper()), rng = random.stream(@seed, 2)
   phase = rng.float() * tau
   for mark in @marks(edit rng) {
     // allow(slow-guard): every point is checked against the paper on purpose.

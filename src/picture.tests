@@ -1,5 +1,6 @@
 import ./geometry { Bounds, Line }
 import ./lanes
+import ./plot { Paper }
 import ./pratfall { Pratfall }
 import ./survey { Survey }
 
@@ -121,7 +122,7 @@ test "on the paper, no verb's ink touches a noun's on its way back along a lane"
   }
 
   expect ways.size == 4
-  scale = Picture { ..compose(0, 1), town }.paper().width / town.width
+  scale = town.paper().width / town.width
   phase = rng.float() * tau
   drawn = ways.map(way => way.map(at => bent(at, phase) * scale))
   for is_paint in [true, false] {
@@ -241,7 +242,7 @@ test "at every depth the drawing fits its paper, with a layer for each noun and 
 // A smear strays up to 4 from its route, and the hills move everything up to 4 up or down.
 fn is_clear_of_the_edge(drawing: Picture) -> Bool {
   reach = geometry.bounds(drawing.dashes.flat_map(run => run.route)).grown(4)
-  edge = 5 / least_scale
+  edge = 5 / street.least_scale
   reach.left > edge and reach.right < drawing.town.width - edge and reach.top > edge + 4
 }
 
@@ -266,7 +267,7 @@ test "the paper is the smallest that takes the drawing at four fifths of its siz
     (526.0, Paper.a1),
   )
 
-  expect Picture { ..drawing, town: Street { ..drawing.town, width } }.paper() == paper
+  expect Street { ..drawing.town, width }.paper() == paper
 }
 
 expect [0, 1, 2, 3, 10].map(load_at) == [smear.Load.full, :light, :light, :faint, :faint]

@@ -4,6 +4,7 @@
 import math { pi }
 import ./alphabet { Style }
 import ./geometry { Line, Point, point }
+import ./plot { Paper }
 import ./sentence { Word }
 
 pub const german_style = Style { scale: 0.38, is_bold: true }
@@ -43,6 +44,18 @@ pub fn Street.left(self) -> F64 { left_margin }
 pub fn Street.right(self) -> F64 { @width - right_margin }
 pub fn Street.ground_at(self, place: Place) -> Point { point(place.x, @rows[place.row].ground) }
 pub fn Street.end(self) -> Point { point(@right(), @rows[@rows.size - 1].ground) }
+
+// The pens are as wide on any paper, so a drawing that's shrunk any further would clog up.
+pub const least_scale = 0.8
+
+pub fn Street.paper(self) -> Paper {
+  Paper.all.first_where(paper => paper.width >= @width * least_scale) else {
+    panic("the longest sentence fits the largest paper")
+  }
+}
+
+// How many millimeters of the paper one unit takes.
+pub fn Street.scale(self) -> F64 { @paper().width / @width }
 
 // Words that stay on one row: those up to a noun, or all of the verbs.
 type Group { words: List<Word>, width: F64 }
