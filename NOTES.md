@@ -15,13 +15,15 @@ None.
 9. A mix's two markers draw exactly the same strokes for their noun, so that neither shows alone and passes for another noun's color.
 10. With `--pens`, the drawing uses only those markers and the two fineliners, each loaded once. `--list` tells the truth about the drawing.
 11. The noun that `--subject` names is the main clause's subject, and is in the sentence just once.
-12. Without `--subject`, every SVG is byte for byte as it was before there was that option.
+12. Without `--subject`, every SVG is byte for byte as it was before there was that option, unless there's a white marker, or a line along a lane would have come within 1 mm of a noun. Such a line changes neither the sentence, the paper nor the layers.
 13. Saving a drawing never changes the file of markers.
 14. No noun is painted with a white marker, alone or in a mix.
+15. On its way back along a lane, a verb touches no noun.
 
 ## Other rules
 - No noun appears twice, so that each color has one owner. That's why the 24 nouns allow ten nested clauses at most.
 - Every row of words reads from left to right. The street doubles back by an empty lane.
+- A lane's loop that would touch a noun, or all but, is made smaller, and is left out only if not even one 3 mm deep or so would fit. A noun is its whole figure, painted or not, and the gap is the bare paper between the two inks. That drawing's washes and sound words may then fall differently.
 - A clause includes those that are nested in it, so the main verb hits every noun.
 - The main clause's subject is a person, unless `--subject` names an animal.
 - An animal's eating is "gefressen" and not "gegessen", by rule 1. So `--subject` changes that one German verb, on the street and in the heap. Its English is still "eaten".

@@ -28,7 +28,7 @@ pub fn Dash.victims_by(self, reached: Int) -> List<Noun> {
   @hits.filter(hit => hit.at <= reached).map(hit => hit.noun)
 }
 
-type Runner { dash: Dash, row: Size, track: F64, pratfalls: List<Pratfall> = [] }
+type Runner { dash: Dash, victims: [Victim], row: Size, track: F64, pratfalls: List<Pratfall> = [] }
 
 const mattress = Point { x: -1, y: -7 }
 
@@ -59,7 +59,7 @@ pub fn run(
   claim identical(result.route[result.route.size - 1], landing)
 
   dash = Dash { route: [town.ground_at(bed) + mattress], hits: [], knocks: [] }
-  var runner = Runner { dash, row: bed.row, track }
+  var runner = Runner { dash, victims, row: bed.row, track }
   for each_victim in victims {
     how = runner.next_pratfall(edit rng)
     runner.go_to(town, each_victim.row, each_victim.wet_spot(edit rng), how, [], edit rng)
@@ -95,7 +95,7 @@ fn Runner.go_to(
   claim identical(@dash.route[@dash.route.size - 1], goal)
 
   while @row < row {
-    @follow(way_down(town, @row, @here(), @track, edit rng))
+    @follow(way_down(town, @row, @here(), @track, @victims, edit rng))
     @row += 1
   }
 
@@ -132,7 +132,14 @@ fn Runner.next_pratfall(edit self, edit rng: random.Rng) -> Pratfall {
 }
 
 // Swings around the end of a row, loops back along the lane, and comes down into the next row.
-fn way_down(town: Street, row: Size, from: Point, track: F64, edit rng: random.Rng) -> Line {
+fn way_down(
+  town: Street,
+  row: Size,
+  from: Point,
+  track: F64,
+  victims: [Victim],
+  edit rng: random.Rng,
+) -> Line {
   ground = town.rows[row].ground
   next = town.rows[row + 1]
   bend = [
@@ -157,15 +164,56 @@ fn way_down(town: Street, row: Size, from: Point, track: F64, edit rng: random.R
   ]
 
   // Going left, a loop hangs below the lane, where it's clear of the words.
-  var line = geometry.curve(bend + lane + descent, step)
+  var loops = List<Loop>()
   for swerve in 1..swerves {
     if not rng.chance(0.55) { continue }
     spot = lane[swerve].at + point(dice.within(edit rng, 18), 0)
-    nearest = line.find_min_by(at => at.distance(spot)) else panic("a curve has points")
-    line = looped(line, F64(nearest) / F64(line.size - 1), dice.between(edit rng, 3, 6))
+    loops.push(Loop { spot, radius: dice.between(edit rng, 3, 6) })
+  }
+
+  below = victims.filter(figure => figure.row == row + 1)
+  with_loops(geometry.curve(bend + lane + descent, step), loops, below, town.scale())
+}
+
+type Loop { spot: Point, radius: F64 }
+
+// A smaller loop would be a blot.
+const least_radius = 1.5
+
+// A loop that would touch a noun is made smaller, or left out if there's no room at all.
+fn with_loops(plain: Line, loops: [Loop], below: [Victim], scale: F64) -> Line {
+  require is_clear(plain, below, scale)
+  claim is_clear(result, below, scale)
+
+  // One loop may pull another clear, so they're first tried all together.
+  var line = copy plain
+  for one in loops { line = with_loop(line, one.spot, one.radius) }
+  if is_clear(line, below, scale) { return line }
+
+  line = plain
+  for one in loops {
+    var radius = one.radius
+    while radius >= least_radius {
+      tried = with_loop(line, one.spot, radius)
+      if is_clear(tried, below, scale) {
+        line = tried
+        break
+      }
+
+      radius -= 0.5
+    }
   }
 
   line
+}
+
+fn with_loop(line: Line, spot: Point, radius: F64) -> Line {
+  nearest = line.find_min_by(at => at.distance(spot)) else panic("a curve has points")
+  looped(line, F64(nearest) / F64(line.size - 1), radius)
+}
+
+fn is_clear(line: Line, victims: [Victim], scale: F64) -> Bool {
+  not victims.any(figure => figure.is_grazed_by(line, scale))
 }
 
 fn near(x: F64, y: F64, edit rng: random.Rng) -> Knot {

@@ -166,6 +166,12 @@ pub fn distance_to_segment(at: Point, from: Point, to: Point) -> F64 {
   at.distance(from + along * reach.clamp(0, from.distance(to)))
 }
 
+pub fn is_within(at: Point, reach: F64, line: Line) -> Bool {
+  any index in 1..line.size {
+    distance_to_segment(at, line[index - 1], line[index]) <= reach
+  }
+}
+
 // The direction that points to the right of a line at one of its points.
 pub fn across(line: Line, index: Size) -> Point {
   before = line[max(index - 1, 0)]

@@ -283,6 +283,48 @@ fn german_with_list(arguments: Str, layers: Str) -> Text {
   german
 }
 
+test "a drawing whose loop has to give way to a noun keeps its sentence, paper and layers"
+    with scenarios {
+  with_tool(() => {
+    german = german_with_list(
+      "-n 8 -s 21 --list --out verb.svg",
+      """
+        1 magenta marker: Tante
+        2 mint marker: Koch
+        3 crimson marker: König
+        4 violet marker: Hexe
+        5 ultramarine marker: Matrose
+        6 gold marker: Gans
+        7 sienna marker: Dackel
+        8 rose marker: Schwein
+        9 coral marker: Schnecke
+        10 cornflower marker: Elefant
+        11 lime marker: Frosch
+        12 umber marker: Eule
+        13 orange marker: Leiter
+        14 vermilion marker: Schirm
+        15 lilac marker: Klavier
+        16 emerald marker: Kaktus
+        17 ochre marker: Brezel
+        18 wine marker: Sofa
+        19 lemon marker: Stiefel
+        20 sky marker: Badewanne
+        21 gray fineliner
+        22 black fineliner
+
+        """,
+    )
+    expect german
+      == "Neulich hat die schläfrige Tante neben der Brezel auf dem Kaktus die Badewanne, die "
+        + "der Elefant trotz des geliehenen Schirms, den der mürrische Koch auf dem Klavier, das "
+        + "die empörte Gans wegen des Stiefels, den der tapfere Dackel unter dem Schwein, das die"
+        + " Hexe neben dem Matrosen, der trotz der ahnungslosen Schnecke den Frosch, den der "
+        + "König mit der wackligen Leiter, die die höfliche Eule trotz des Sofas jagte, "
+        + "bewunderte, malte, lobte, suchte, fand, polierte, biss, gegessen."
+    expect read_file("verb.svg")?.contains("width=\"420mm\" height=\"594mm\"") == true
+  })
+}
+
 test "a subject that isn't in the sentence takes the old one's place" with scenarios {
   with_tool(() => {
     german = german_with_list(

@@ -6,6 +6,7 @@ import ./dice
 import ./geometry { Bounds, Line, Point, Pose, point }
 import ./ink { Ink, Mark }
 import ./lexicon { Noun }
+import ./shape
 import ./sketch { Sketch }
 import ./street { Street }
 
@@ -69,6 +70,23 @@ fn Victim.any_wet_spot(self, edit rng: random.Rng) -> Point {
     spot = @foot + point(dice.within(edit rng, 11), -dice.between(edit rng, 9, 32))
     if sketch.is_wet_at(@parts, spot) { return spot }
   }
+}
+
+// How far a route has to be from a part's outline, in millimeters, so that their inks don't touch
+// once the page is bent. A wash reaches past its outline. Either leaves less than 1 mm of paper
+// bare.
+const wash_clearance = 1.2
+const outline_clearance = 0.8
+
+// Whether a route that starts outside it would touch it, or all but, on a page of this scale.
+pub fn Victim.is_grazed_by(self, route: Line, scale: F64) -> Bool {
+  area = sketch.bounds(@parts).grown(wash_clearance / scale)
+  near =
+    shape.clip(route, area.outline(), :inside).flat_map(piece => geometry.subdivided(piece, 0.2))
+  @parts.any(part => {
+    clearance = if part.finish.coats > 0 { wash_clearance } else { outline_clearance }
+    near.any(at => geometry.is_within(at, clearance / scale, part.line))
+  })
 }
 
 // The paint that has come off it.

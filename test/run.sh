@@ -33,11 +33,14 @@ for seed in -9223372036854775808 9223372036854775807; do
   cmp printed.svg saved.svg
 done
 
-# With the usual pens, these seeds give the very bytes that they always have.
+# With the usual pens, these seeds give the very bytes that they always have. In the last two, a
+# loop misses a noun by little more than 1 mm.
 while read -r nested seed sum; do
   test "$("$PROGRAM" --nested "$nested" --seed "$seed" 2> sentence | cksum)" = "$sum"
 done <<'END'
 0 340 3898307980 400569
 2 11 4243046184 648265
 10 3 2244147523 2590005
+8 279 2646873657 2159428
+8 529 3588910044 2104274
 END
