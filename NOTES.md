@@ -43,7 +43,7 @@ None.
 - Single markers go out first: again and again, the closest pair of an unpainted noun and a free marker. If they run out, mixes of two go out in the same way, each once. Distance is the sum of the squared differences of red, green and blue, from the noun's usual color to the marker's, or to the exact mean of a mix's.
 - A tie goes to the noun that's earlier in the sentence, then to the marker that's earlier in the file. Mixes are compared by their earlier markers, then by their later ones.
 - Markers are plotted in order of 3 × red + 6 × green + blue, highest first, and ties as in the file. One that no noun gets has no layer.
-- A file of markers is UTF-8, and may start with a byte-order mark. A line is malformed if it isn't UTF-8, or if its name has a tab or another control character, a line separator, a mark that changes the text's direction, U+FFFE or U+FFFF. Tabs around a line are ignored as spaces are.
+- A file of markers is UTF-8, and may start with a byte-order mark. A line is malformed if it isn't UTF-8, or if its name has a tab or another control character, a line separator, a mark that changes the text's direction, U+FFFE, U+FFFF, or a character from U+10FE80 to U+10FEFF. Tabs around a line are ignored as spaces are.
 - Names are compared exactly, so "Cyan" doesn't repeat "cyan". Colors are compared by value.
 - With `--list` and `--out`, the SVG is saved first, so nothing is listed if it can't be saved.
 - `--out` is refused if it's the `--pens` file, even by a hard link. That's checked once the file has been read, and before its lines are.

@@ -1,5 +1,7 @@
 # Reviews
 
+The owner has since settled the three questions below, and README.md has the answers.
+
 ## 2027-01-07, of 11e4f72
 
 **No bug found.**

@@ -36,6 +36,8 @@ test "a malformed line is reported by its number, counting blank lines" {
     "#ffe000   ",
     "#ffe000 yel\u{1b}low",
     "#ffe000 yel\u{ffff}low",
+    "#ffe000 yel\u{10fe80}low",
+    "#ffe000 yel\u{10feff}low",
     "#ffe000 yellow\r#804020 brown",
   )
 
