@@ -1,9 +1,10 @@
-import arrays
 import random
 import ./marker { Rgb }
 
 type NounCount = Int where 0 <= it <= 24
 type MarkerCount = Int where 0 <= it <= 9
+
+fn pale(edit rng: random.Rng) -> u8 { u8(240 + rng.below(16)) }
 
 test "white markers change nothing, wherever they are in the file" (
   seed: Int,
@@ -20,11 +21,8 @@ test "white markers change nothing, wherever they are in the file" (
 
   var all = copy colored
   for at in 0..white_count {
-    [red, green, blue] = arrays.map([240; 3], least => u8(rng.between(least, 255)))
-    all.insert(rng.below(all.size + 1), Marker {
-      name: "white {at}",
-      color: Rgb { red, green, blue },
-    })
+    color = Rgb { red: pale(edit rng), green: pale(edit rng), blue: pale(edit rng) }
+    all.insert(rng.below(all.size + 1), Marker { name: "white {at}", color })
   }
 
   expected = with_markers(nouns, colored) catch lack {
