@@ -23,7 +23,7 @@ None.
 ## Other rules
 - No noun appears twice, so that each color has one owner. That's why the 24 nouns allow ten nested clauses at most.
 - Every row of words reads from left to right. The street doubles back by an empty lane.
-- A lane's loop that would touch a noun, or all but, is made smaller, and is left out only if not even one 3 mm deep or so would fit. A noun is its whole figure, painted or not, and the gap is the bare paper between the two inks. That drawing's washes and sound words may then fall differently.
+- A lane's loop that would touch a noun, or all but, is made smaller, or left out if there's only about 3 mm of room for it. A noun is its whole figure, painted or not, and the gap is the bare paper between the two inks. That drawing's washes and sound words may then fall differently.
 - A clause includes those that are nested in it, so the main verb hits every noun.
 - The main clause's subject is a person, unless `--subject` names an animal.
 - An animal's eating is "gefressen" and not "gegessen", by rule 1. So `--subject` changes that one German verb, on the street and in the heap. Its English is still "eaten".
