@@ -39,7 +39,8 @@ test "a random seed is reported, so that the drawing can be made again" with sce
 test "each way to fail" with scenarios {
   with_tool(() => {
     refusal = "wait-for-the-verb: --nested must be 0 to 10 (see --help)\n"
-    expect run_command(each("-n 11", "-n -1")) == CommandResult { exit_code: 2, stderr: refusal }
+    expect run_command(each("-n 11", "-n 11 -s 7", "-n -1"))
+      == CommandResult { exit_code: 2, stderr: refusal }
     expect run_command("-n 0 -o nowhere/verb.svg") == CommandResult {
       exit_code: 1,
       stderr: "wait-for-the-verb: \"nowhere/verb.svg\": no such file or folder\n",
@@ -520,5 +521,95 @@ test "any other subject is refused, with the twelve names, and nothing is printe
 test "the help has --subject" with scenarios {
   with_tool(() => {
     expect run_command("--help").stdout.contains("--subject NOUN")
+  })
+}
+
+test "an animal that's chosen to do the eating has gefressen" with scenarios {
+  with_tool(() => {
+    german = german_with_list(
+      "-n 0 -s 17 --subject Schwein --list",
+      """
+        1 rose marker: Schwein
+        2 lilac marker: Klavier
+        3 emerald marker: Kaktus
+        4 olive marker: Kuckucksuhr
+        5 lemon marker: Stiefel
+        6 sky marker: Badewanne
+        7 gray fineliner
+        8 black fineliner
+
+        """,
+    )
+    expect german
+      == "Leider hat das Schwein mit dem Klavier hinter dem nagelneuen Kaktus unter dem Stiefel "
+        + "auf der wackligen Badewanne die Kuckucksuhr gefressen."
+  })
+}
+
+test "the lowest seed gives a sentence like any other" with scenarios {
+  with_tool(() => {
+    german = german_with_list(
+      "-n 1 -s -9223372036854775808 --list",
+      """
+        1 crimson marker: König
+        2 gold marker: Gans
+        3 rose marker: Schwein
+        4 umber marker: Eule
+        5 emerald marker: Kaktus
+        6 ochre marker: Brezel
+        7 petrol marker: Fahrrad
+        8 gray fineliner
+        9 black fineliner
+
+        """,
+    )
+    expect german
+      == "Endlich hat der König wegen der Brezel hinter dem Schwein auf dem verdächtigen Fahrrad "
+        + "den Kaktus, den die Eule unter der Gans kitzelte, geküsst."
+  })
+}
+
+test "a file of markers may have a byte-order mark, tabs around a line, and both cyan and Cyan"
+    with scenarios {
+  with_tool(() => {
+    write_file("box.txt", "\u{feff}\t#00b0f0 cyan\t\n#0040a0 Cyan\n#ffe000 yellow\n")
+    german = german_with_list(
+      "-n 0 -s 7 --pens box.txt --list",
+      """
+        1 yellow marker: Kaktus (with Cyan), Schwein (with cyan), Schnecke
+        2 cyan marker: Schwein (with yellow), Sofa (with Cyan), Badewanne
+        3 Cyan marker: Hexe, Kaktus (with yellow), Sofa (with cyan)
+        4 gray fineliner
+        5 black fineliner
+
+        """,
+    )
+    expect german
+      == "Heute hat die Hexe mit dem wackligen Kaktus ohne das Schwein unter dem Sofa auf der "
+        + "verdächtigen Badewanne die Schnecke verhaftet."
+  })
+}
+
+test "a tab in a marker's name is refused, ahead of a later line's mistake" with scenarios {
+  with_tool(() => {
+    write_file("box.txt", "#00b0f0 cyan\n\n#ffe000 lemon\tyellow\n#f0209a cyan\n")
+    expect run_command("-n 0 -s 7 --pens box.txt --list") == CommandResult {
+      exit_code: 2,
+      stderr: "wait-for-the-verb: --pens, line 3: "
+        + "expected #, six hex digits, a space and a printable name\n",
+    }
+  })
+}
+
+test "an --out that's the file of markers is refused before that file's lines are checked"
+    with scenarios {
+  with_tool(() => {
+    write_file("box.txt", "#00b0f0 cyan\nmagenta\n")
+    expect run_command("-s 11 --pens box.txt --out box.txt") == CommandResult {
+      exit_code: 2,
+      stderr: "wait-for-the-verb: --out and --pens name the same file (see --help)\n",
+    }
+
+    expect read_file("box.txt") == "#00b0f0 cyan\nmagenta\n"
   })
 }
