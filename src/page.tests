@@ -41,8 +41,7 @@ fn Page.new(nesting: author.Nesting, seed: Int, subject: Living? = none) -> Page
   }
 }
 
-// How much it's shrunk to fit its paper. The pens are as wide at any scale.
-fn Page.scale(self) -> F64 { @drawing.town.paper().width / @drawing.town.width }
+fn Page.scale(self) -> F64 { survey.scale_of(@drawing.town) }
 
 // The words that are between these depths below the upper curb, in the order of reading.
 fn Page.along_street(self, words: [Writing], top: F64, bottom: F64) -> List<Writing> {
@@ -108,18 +107,12 @@ fn start_of(line: Line) -> (u64, u64) { (line[0].x.bits(), line[0].y.bits()) }
 fn Page.check_words_are_clear(self) {
   letters = (@in_black + @in_pencil).flat_map(word => word.lines)
   starts = Set.of(letters.map(start_of))
+  others = @marks.filter(mark => not starts.has(start_of(mark.line)))
 
-  fineliner = Ink.black.pen().width
-  for is_paint in [true, false] {
-    width = if is_paint { Ink.paint(:aunt).pen().width } else { fineliner }
-    writing = Survey(letters, (width + fineliner) / 2 / @scale())
-    for mark in @marks {
-      is_letter = starts.has(start_of(mark.line))
-      if is_letter or (mark.ink is :paint(_)) != is_paint { continue }
-      touch = geometry.subdivided(mark.line, 0.7).first_where(at => writing.is_near(at))
-      expect touch.map(at => "{mark.ink} at {at}") == none
-    }
-  }
+  // One clearance serves both fineliners, so everything gray is measured as black, the wider one.
+  widened =
+    others.map(mark => if mark.ink == :pencil { Mark { ..mark, ink: :black } } else { mark })
+  expect survey.find_touch(widened, letters, :black, @scale()) == none
 }
 
 // A sketch that belongs on the page, and the ink of its washes.
@@ -352,15 +345,13 @@ fn Page.stains(self, noun: Noun) -> List<Bounds> {
 // No color touches a route whose verb hasn't hit its owner, whichever verb left it there. Only the
 // washes on the owner and on its bits may lie under such a route, and the stains on the next noun.
 fn Page.check_routes_are_dry(self) {
-  reach = (Ink.paint(:aunt).pen().width + Ink.pencil.pen().width) / 2 / @scale()
   for owner in @drawing.victims {
-    dry = Survey(@routes_before(owner.noun), reach)
     figures = @trophies(owner.noun) + @stains(owner.noun) + [sketch.bounds(owner.parts).grown(0.4)]
-    for line in lines_in(@marks, :paint(owner.noun)) {
-      if figures.any(area => line.all(at => area.has(at))) { continue }
-      touch = geometry.subdivided(line, 0.7).first_where(at => dry.is_near(at))
-      expect touch.map(at => "{owner.noun} at {at}") == none
-    }
+    loose = @marks.filter(mark => {
+      mark.ink == :paint(owner.noun) and not figures.any(area => mark.line.all(at => area.has(at)))
+    })
+
+    expect survey.find_touch(loose, @routes_before(owner.noun), :pencil, @scale()) == none
   }
 }
 
@@ -370,16 +361,10 @@ fn Page.check_lanes_are_clear(self) {
   for one in @drawing.victims {
     body = sketch.bounds(one.parts).grown(0.4)
     wash = lines_in(@marks, :paint(one.noun)).filter(line => line.all(at => body.has(at)))
-    near = ways
-      .flat_map(way => shape.clip(way, body.grown(2).outline(), :inside))
-      .flat_map(piece => geometry.subdivided(piece, 0.1))
-    for (pen, lines) in [
-      (Ink.black, one.parts.map(part => part.line)),
-      (Ink.paint(one.noun), wash),
-    ] {
-      inked = Survey(lines, (pen.pen().width + Ink.pencil.pen().width) / 2 / @scale())
-      expect near.first_where(at => inked.is_near(at)).map(at => "{one.noun} at {at}") == none
-    }
+    outline = one.parts.map(part => part.line)
+    near = Ink.pencil.marks(ways.flat_map(way => shape.clip(way, body.grown(2).outline(), :inside)))
+    expect survey.find_touch(near, outline, :black, @scale(), step: 0.1) == none
+    expect survey.find_touch(near, wash, :paint(one.noun), @scale(), step: 0.1) == none
   }
 }
 

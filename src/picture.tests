@@ -2,7 +2,7 @@ import ./geometry { Bounds, Line }
 import ./lanes
 import ./plot { Paper }
 import ./pratfall { Pratfall }
-import ./survey { Survey }
+import ./survey
 
 // The space that each word and its translation take up.
 fn writing(town: Street) -> List<Bounds> {
@@ -122,17 +122,14 @@ test "on the paper, no verb's ink touches a noun's on its way back along a lane"
   }
 
   expect ways.size == 4
-  scale = town.paper().width / town.width
-  phase = rng.float() * tau
-  drawn = ways.map(way => way.map(at => bent(at, phase) * scale))
-  for is_paint in [true, false] {
-    pen = if is_paint { Ink.paint(:aunt).pen() } else { Ink.black.pen() }
-    pencil = Survey(drawn, (pen.width + Ink.pencil.pen().width) / 2)
-    for mark in marks.filter(mark => (mark.ink is :paint(_)) == is_paint) {
-      stroke = geometry.subdivided(mark.line, 0.3).map(at => bent(at, phase) * scale)
-      expect stroke.first_where(at => pencil.is_near(at)).map(at => "{mark.ink} at {at}") == none
-    }
-  }
+  (phase, scale) = (rng.float() * tau, survey.scale_of(town))
+  drawn_ways = ways.map(way => way.map(at => bent(at, phase) * scale))
+  drawn_nouns = marks.map(mark => Mark {
+    ink: mark.ink,
+    line: geometry.subdivided(mark.line, 0.3).map(at => bent(at, phase) * scale),
+  })
+
+  expect survey.find_touch(drawn_nouns, drawn_ways, :pencil, scale: 1) == none
 }
 
 // A route's points are less than 2.5 apart, so a line that has none of them this close to a box
@@ -228,9 +225,10 @@ test "at every depth the drawing fits its paper, with a layer for each noun and 
   sheet = drawing.plot()
   owners = drawing.victims.map(figure => Ink.paint(figure.noun))
   expect Set.of(sheet.strokes.keys()) == Set.of(owners + [Ink.pencil, Ink.black])
+  expect sheet.paper == drawing.town.paper()
 
   // The hills move a point up or down, and hardly at all sideways.
-  scale = sheet.paper.width / drawing.town.width
+  scale = survey.scale_of(drawing.town)
   for run in drawing.dashes {
     (start, end) = (run.route[0] * scale, run.route[run.route.size - 1] * scale)
     expect sheet.strokes[:pencil].any(line => {

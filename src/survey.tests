@@ -1,5 +1,8 @@
-// Answers what's near a point, on a page with too many strokes to look at them all each time.
+// Answers what's near a point, on a page with too many strokes to look at them all each time, and
+// so whether two inks touch.
 import ./geometry { Bounds, Line, Point, point }
+import ./ink { Ink, Mark }
+import ./street { Street }
 
 const cell_size = 4.0
 
@@ -42,7 +45,41 @@ pub fn Survey.is_near_one(self, at: Point, counts: fn(Size) -> Bool) -> Bool {
   })
 }
 
-test "it agrees with measuring" (x: i8, y: i8) {
+// Millimeters of paper to one of the street's units. The pens are as wide at any scale. This
+// doesn't ask `Street.scale`, so that the checks would notice a slip there.
+pub fn scale_of(town: Street) -> F64 { town.paper().width / town.width }
+
+// Describes a place where a mark's ink touches these lines, when they're drawn in `ink` on a page
+// of this scale. Each mark is tried at its own points, and at least every `step` between them.
+pub fn find_touch(marks: [Mark], lines: [Line], ink: Ink, scale: F64, step: F64 = 0.7) -> Text? {
+  var widths = List<F64>()
+  for mark in marks { widths.push_unique(mark.ink.pen().width) }
+  for width in widths {
+    inked = Survey(lines, (width + ink.pen().width) / 2 / scale)
+    for mark in marks {
+      if mark.ink.pen().width != width { continue }
+      if geometry.subdivided(mark.line, step).first_where(at => inked.is_near(at)) is some(at) {
+        return "{mark.ink} touches {ink} at {at}"
+      }
+    }
+  }
+
+  none
+}
+
+test "two inks touch within half of each pen's width, which is more of a page that's been shrunk" {
+  (ink, scale, reach) =
+    each((Ink.black, 1.0, 0.375), (Ink.paint(:goose), 1.0, 0.9), (Ink.paint(:goose), 0.8, 1.125))
+
+  route: Line = [point(0, 0), point(1, 0)]
+  far_off = Mark { ink: :pencil, line: [point(0, 9), point(1, 9)] }
+  for gap in [reach - 0.01, reach + 0.01] {
+    passing = Mark { ink, line: [point(-9, gap), point(9, gap)] }
+    expect (find_touch([far_off, passing], [route], :pencil, scale) is not none) == (gap < reach)
+  }
+}
+
+test "a survey agrees with measuring" (x: i8, y: i8) {
   (from, to, at) = (point(-9, -7), point(11, 5), point(F64(x), F64(y)) / 9)
   expect Survey([[from, to]], 3).is_near(at) == (geometry.distance_to_segment(at, from, to) <= 3)
 }
