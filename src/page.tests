@@ -1,6 +1,5 @@
 // Looks over a finished page as a reader would, by its strokes and not by how they were planned.
 // Drawing a page is slow, so each one is drawn once and then checked for every rule.
-import random
 import ./author
 import ./costume { Bit, Figure }
 import ./dash { Dash }
@@ -28,11 +27,7 @@ fn lines_in(marks: [Mark], pen: Ink) -> List<Line> {
 
 fn Page.new(nesting: author.Nesting, seed: Int, subject: Living? = none) -> Page {
   drawing = picture.compose(nesting, seed, subject)
-
-  // These are the very strokes that `plot` draws, after it has drawn a number for the hills.
-  var rng = random.stream(seed, 2)
-  _ = rng.float()
-  marks = drawing.marks(edit rng)
+  marks = drawing.draft().marks
   Page {
     drawing,
     marks,

@@ -124,7 +124,7 @@ table load_at(depth: Int) -> smear.Load {
 }
 
 // From back to front. The routes come after everything solid, which would otherwise break them.
-pub fn Picture.marks(self, edit rng: random.Rng) -> List<Mark> {
+fn Picture.marks(self, edit rng: random.Rng) -> List<Mark> {
   stencil = Stencil(@dashes)
 
   // Only the stains go in front of the victims, who would otherwise drown. They skip the stencil,
@@ -161,11 +161,20 @@ fn Picture.signature(self) -> Text {
   note
 }
 
-pub fn Picture.plot(self) -> Plot {
-  scale = @town.scale()
-  var sheet = Plot(@town.paper()), rng = random.stream(@seed, 2)
+// The page before it's bent and scaled to its paper. `phase` says where its hills will fall.
+pub data Draft { phase: F64, marks: List<Mark> }
+
+pub fn Picture.draft(self) -> Draft {
+  var rng = random.stream(@seed, 2)
   phase = rng.float() * tau
-  for mark in @marks(edit rng) {
+  Draft { phase, marks: @marks(edit rng) }
+}
+
+pub fn Picture.plot(self) -> Plot {
+  Draft { phase, marks } = @draft()
+  scale = @town.scale()
+  var sheet = Plot(@town.paper())
+  for mark in marks {
     // allow(slow-guard): every point is checked against the paper on purpose.
     sheet.draw(mark.ink, geometry.subdivided(mark.line, 1.5).map(at => bent(at, phase) * scale))
   }
