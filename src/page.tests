@@ -312,13 +312,17 @@ fn Page.check_colors(self) {
     body = sketch.bounds(owner.parts)
     (x, y) = (owner.foot.x, owner.foot.y)
     puddle = Bounds { left: x - 14, top: y - 0.4, right: x + 14, bottom: y + 2.6 }
-    areas = @trophies(owner.noun) + [body.grown(0.4), puddle]
+    areas = @trophies(owner.noun) + [body.grown(0.4)]
+
+    // What's spilled goes up and to the right, and hardly at all onto the road.
+    spill_room = Bounds { ..body, top: body.top - 12, right: body.right + 16 }.grown(4)
     is_wet = legs.map(leg => leg.nouns.has(owner.noun))
     for line in lines_in(@marks, :paint(owner.noun)) {
       stray = geometry.subdivided(line, 2).first_where(at => {
         // Splashes fly on, and never back toward the verb that's coming.
         is_splash = at.x > body.center().x and at.distance(body.center()) <= 29
-        not (is_splash
+        is_spill = spill_room.has(at) and (is_splash or puddle.has(at))
+        not (is_spill
           or areas.any(area => area.has(at))
           or routes.is_near_one(at, leg => is_wet[leg]))
       })

@@ -185,39 +185,6 @@ test "the verb can be glimpsed on most pages" {
   expect List.filled_by(20, seed => compose(2, seed).glimpses.size).count(count => count >= 2) >= 18
 }
 
-// This looks at the finished strokes, and not at how they were planned.
-test "every stroke of a color is on its owner, or where a verb went after hitting it" (seed: Int) {
-  set_time_limit(120s)
-  var rng = random.new(seed)
-  drawing = compose(seed.floor_mod(3), seed)
-  marks = drawing.marks(edit rng)
-  for owner in drawing.victims {
-    // Its splashes fly to the right, and the verbs take their bits to the heap.
-    home = sketch.bounds(owner.parts).grown(4)
-    var areas: List<Bounds> = [
-      Bounds { ..home, top: home.top - 12, right: home.right + 16 },
-      drawing.pile.bounds().grown(1),
-    ]
-    var afterward = Line()
-    for index, run in drawing.dashes {
-      hit = run.hits.first_where(hit => hit.noun == owner.noun) else continue
-      afterward.extend(run.route[hit.at..])
-      for seen in drawing.glimpses {
-        if seen.dash == index and seen.at >= hit.at {
-          areas.push(sketch.bounds(seen.figure.parts()).grown(1))
-        }
-      }
-    }
-
-    for mark in marks {
-      if mark.ink != :paint(owner.noun) { continue }
-      for at in [mark.line[0], mark.line[mark.line.size - 1]] {
-        expect areas.any(area => area.has(at)) or afterward.any(on => on.distance(at) < 6)
-      }
-    }
-  }
-}
-
 test "at every depth the drawing fits its paper, with a layer for each noun and every route whole" {
   set_time_limit(120s)
   nesting = each(0..=10)
