@@ -351,7 +351,7 @@ test "a subject that isn't in the sentence takes the old one's place" with scena
   })
 }
 
-test "one that's in it changes places with the old one, and markers go by the new sentence"
+test "a subject that's in the sentence changes places with the old one, and the markers follow"
     with scenarios {
   with_tool(() => {
     write_file("box.txt", four_markers)
@@ -483,7 +483,7 @@ const subjects = """
   Schnecke=snail Elefant=elephant Frosch=frog Eule=owl
   """
 
-test "each of the twelve can be named in German or in English" with scenarios {
+test "each of the twelve subjects can be named in German or in English" with scenarios {
   with_tool(() => {
     for pair in subjects.words() {
       (german, some(english)) = pair.cut('=') else panic("each has two names")
@@ -502,7 +502,7 @@ test "the SVG is the chosen subject's, by either name" with scenarios {
   })
 }
 
-test "any other subject is refused, with the twelve names, and nothing is printed or saved"
+test "an unknown subject is refused, with the twelve names, and nothing is printed or saved"
     with scenarios {
   with_tool(() => {
     write_file("verb.svg", "an earlier drawing")

@@ -47,12 +47,12 @@ test "a malformed line is reported by its number, counting blank lines" {
   }
 }
 
-test "so is one that isn't UTF-8" {
+test "a line that isn't UTF-8 is reported by its number" {
   latin1 = concat(["#00b0f0 cyan\n#108040 gr", [0xfc], "n\n"])
   expect read_all(latin1) fails BadLine { number: 2, problem: :malformed }
 }
 
-test "so is one that repeats a name or a color, even ahead of a malformed one" {
+test "a line that repeats a name or a color is reported, even ahead of a malformed one" {
   (line, problem) =
     each(("#00b0f1  cyan ", Problem.repeated_name), ("#00B0F0 sky", Problem.repeated_color))
   expect read_all("#00b0f0 cyan\n#f0209a magenta\n\n{line}\n#ffe00 yellow\n") fails BadLine {

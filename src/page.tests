@@ -391,18 +391,18 @@ test "a page keeps every rule, at every depth" {
   inspect(nesting, each(3, 100 + nesting, Int.min_value() + nesting))
 }
 
-test "so does the page of any seed, with little nesting" (seed: Int) {
+test "the page of any seed keeps every rule, with little nesting" (seed: Int) {
   set_time_limit(120s)
   inspect(seed.floor_mod(3), seed)
 }
 
-test "so does a page with each subject that can be chosen" {
+test "a page keeps every rule, with each subject that can be chosen" {
   set_time_limit(120s)
   at = each(0..12)
   inspect(at % 11, 17 + at, lexicon.living()[at])
 }
 
-test "so does the smallest page, with the longest note at its foot" {
+test "the smallest page keeps every rule, with the longest note at its foot" {
   inspect(0, Int.min_value(), :snail)
 }
 
@@ -427,7 +427,9 @@ test "the road's center line stops short of a row's first word" {
   Page(1, 70).check_words_are_clear()
 }
 
-test "so does paint that comes over the curb" { Page(1, 12).check_words_are_clear() }
+test "paint that comes over the curb stops short of the words" {
+  Page(1, 12).check_words_are_clear()
+}
 
 test "a word that starts at a round number is read like any other" {
   Page(0, -18).check_words_are_clear()
@@ -445,9 +447,13 @@ test "a loop that hangs from a lane keeps off the ladder's wet rail" {
   Page(8, 21).check_lanes_are_clear()
 }
 
-test "and off the cactus's flower, which has no paint" { Page(8, 157).check_lanes_are_clear() }
+test "a loop that hangs from a lane keeps off the cactus's flower, which has no paint" {
+  Page(8, 157).check_lanes_are_clear()
+}
 
-test "and off a wash that reaches past its outline" { Page(7, 6076).check_lanes_are_clear() }
+test "a loop that hangs from a lane keeps off a wash that reaches past its outline" {
+  Page(7, 6076).check_lanes_are_clear()
+}
 
 test "the curb goes behind a verb that's glimpsed in a bend" {
   Page(0, 20).check_nothing_shows_through()

@@ -40,7 +40,7 @@ fn model(nouns: [Noun], markers: [Marker]) -> List<Paint?> {
 type NounCount = Int where 0 <= it <= 24
 type MarkerCount = Int where 0 <= it <= 12
 
-test "paints go out as in the slow model, or else it runs out too" (
+test "paints go out as in the slow model, and run out only when they do there" (
   seed: Int,
   noun_count: NounCount,
   marker_count: MarkerCount,
@@ -79,7 +79,7 @@ test "a tie goes to the noun that's earlier in the sentence" {
   expect share_out(nouns, box("#000000 #ff9c00")) == [Paint.alone(1), :alone(0)]
 }
 
-test "and then to the marker that's earlier in the file" {
+test "a tie for one noun goes to the marker that's earlier in the file" {
   expect share_out([:ladder], box(each("#ff7900 #ff7b00", "#ff7b00 #ff7900"))) == [Paint.alone(0)]
 }
 

@@ -158,11 +158,11 @@ test "each route ends in the heap, and crosses none of the words there" (
   check_routes_into_the_heap(compose(nesting, seed))
 }
 
-test "not even on its way to the far side of a big heap" {
+test "a route crosses no word on its way to the far side of a big heap" {
   check_routes_into_the_heap(compose(10, 3))
 }
 
-test "nor in a last somersault that swings past its landing" {
+test "a route crosses no word in the heap when its last somersault swings past its landing" {
   check_routes_into_the_heap(compose(2, each(1019, 2528)))
 }
 
@@ -218,7 +218,7 @@ test "the routes and their smears keep clear of the paper's edge" (
   expect is_clear_of_the_edge(compose(nesting, seed))
 }
 
-test "so does a verb that swings wide around the right bend" {
+test "a verb that swings wide around the right bend keeps clear of the paper's edge" {
   expect is_clear_of_the_edge(compose(9, 8))
 }
 

@@ -160,19 +160,22 @@ fn written(style: Style, text: Str, seed: Int) -> List<Line> {
   style.write(text, point(0, 0), edit rng)
 }
 
-test "it reads back every letter, in any hand and at a tilt" (seed: Int, is_bold: Bool) {
+test "the proofreader reads back every letter, in any hand and at a tilt" (
+  seed: Int,
+  is_bold: Bool,
+) {
   pose = geometry.Pose { at: point(500, 80), angle: each(0.0, -0.4) }
   style = Style { scale: 0.3, slant: slants[seed.floor_mod(slants.size)], is_bold }
   lines = pose.lines(written(style, "Zwölf {known}a", seed))
   expect read(lines.reversed()).map(word => word.text) == ["Zwölf", "{known}a"]
 }
 
-test "it reads a slanted I as part of its word" {
+test "the proofreader reads a slanted I as part of its word" {
   lines = written(Style { scale: 0.3, slant: 0.25 }, "Zwölf {known}a", 15)
   expect read(lines).map(word => word.text) == ["Zwölf", "{known}a"]
 }
 
-test "it doesn't read a letter that's cut short or mirrored, or take hatching for one" {
+test "the proofreader doesn't read a letter that's cut short or mirrored, or take hatching for one" {
   var lines = written(Style { scale: 1 }, "Gans", 1)
   mirror = geometry.Pose { at: point(0, 0), is_mirrored: true }
   expect read(mirror.lines(lines)).is_empty()

@@ -10,7 +10,7 @@ fn purchase() -> Clause {
   }
 }
 
-test "one clause" {
+test "a sentence of one clause ends with its verb, in German and in English" {
   all = words([purchase()])
   expect german(all) == "Gestern hat die Tante auf der wackligen Leiter den Pflaumenkuchen gekauft."
   expect english(all) == "Yesterday has the aunt on the wobbly ladder the plum-cake bought."

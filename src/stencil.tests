@@ -17,6 +17,6 @@ test "a color crosses a route whole after its owner is hit" {
   expect across_at(30, :goose) == [(-8.0, 8.0)]
 }
 
-test "it skips over the route before that, or if its owner is never hit" {
+test "a color skips over a route before its owner is hit, or if its owner never is" {
   expect each(across_at(10, :goose), across_at(30, :aunt)) == [(-8.0, -2.0), (2.0, 8.0)]
 }
