@@ -90,7 +90,7 @@ pub fn Figure.posed(self, pose: Pose) -> Figure {
 }
 
 // A route that has no point in this box passes the lettering with a pen's width to spare.
-pub fn Figure.room_for_word(self) -> Bounds {
+pub fn Figure.lettering_box(self) -> Bounds {
   geometry.bounds(@lettering.flat_map(line => line)).grown(1.6)
 }
 

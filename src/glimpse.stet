@@ -79,7 +79,7 @@ fn catch_one(
 }
 
 fn is_crossed_out(figure: Figure, dashes: [Dash]) -> Bool {
-  box = figure.room_for_word()
+  box = figure.lettering_box()
   dashes.any(run => run.route.any(at => box.has(at)))
 }
 

@@ -77,15 +77,16 @@ pub fn compose(nesting: author.Nesting, seed: Int, subject: Living? = none) -> P
 
   victims = victim.line_up(town, edit rng)
 
+  lettering_boxes = pile.arrivals.map(arrival => arrival.figure.lettering_box())
+
   // The last verb to set out is the first to land.
-  shirts = pile.arrivals.map(arrival => arrival.figure.room_for_word())
   var dashes = List<Dash>()
   for index, place in reverse town.places {
     if place.word.role != :bed { continue }
     in_the_way = victims.filter(each_victim => each_victim.place > index)
     landing = pile.arrivals[dashes.size].landing
     track = (F64(dashes.size) + 0.5) / F64(clauses.size)
-    dashes.push(dash.run(town, place, in_the_way, landing, shirts, track, edit rng))
+    dashes.push(dash.run(town, place, in_the_way, landing, lettering_boxes, track, edit rng))
   }
 
   standing = victims.map(figure => figure.parts) + beds(town) + [heap.period(town)]

@@ -1,10 +1,11 @@
+import ./geometry { Bounds }
 import ./ink { Ink }
 import ./lanes
 import ./sketch { Part }
 import ./survey { Survey }
 import ./victim
 
-test "a way down changes only if its ink would come within 1 mm of a noun's, and it stays whole" (
+test "a way back changes only if its ink would come within 1 mm of a noun's, and it stays whole" (
   seed: Int,
   width: lanes.Width,
 ) {
@@ -12,12 +13,12 @@ test "a way down changes only if its ink would come within 1 mm of a noun's, and
   town = lanes.crowded_street(width, edit rng)
   victims = victim.line_up(town, edit rng)
   var same_rng = copy rng
-  from = town.ground_at(town.places[0]) + mattress
-  free = way_down(town, 0, from, 0, [], edit rng)
-  line = way_down(town, 0, from, 0, victims, edit same_rng)
+  from = town.ground_at(town.places[0]) - point(1, 7)
+  free = along_lane(town, 0, from, 0, [], edit rng)
+  line = along_lane(town, 0, from, 0, victims, edit same_rng)
 
   // The hills can stretch a gap by an eighth.
-  reach = (1 + (Ink.pencil.pen().width + Ink.black.pen().width) / 2) / 1.125 / town.scale()
+  reach = (1 + (Ink.pencil.pen().width + Ink.black.pen().width) / 2) / 1.125 / survey.scale_of(town)
   outlines = Survey(victims.flat_map(figure => figure.parts.map(part => part.line)), reach)
   expect line == free or geometry.subdivided(free, 0.1).any(at => outlines.is_near(at))
   expect line.first() == free.first() and line.last() == free.last()
