@@ -21,6 +21,9 @@ pub fn usual(nouns: [Noun]) -> List<Layer> {
   Noun.all.filter(noun => nouns.has(noun)).map(noun => in_usual_pen(:paint(noun))) + fineliners()
 }
 
+// `has_white` says that there were white markers too, which didn't count.
+pub data TooFew { needed: Int, has_white: Bool }
+
 // Takes the nouns in the sentence's order.
 pub fn with_markers(nouns: [Noun], owned: [Marker]) -> List<Layer> {
   // It goes as if the white markers weren't there.
@@ -42,6 +45,9 @@ pub fn with_markers(nouns: [Noun], owned: [Marker]) -> List<Layer> {
   }
 
   markers = owned.filter(one => not one.color.is_white())
+  needed = palette.markers_needed(nouns.size)
+  if markers.size < needed { fail TooFew { needed, has_white: markers.size < owned.size } }
+
   paints = palette.share_out(nouns, markers)
   order = loading_order(paints, markers)
   order.map(at => Layer { pen: markers[at].pen(), inks: inks_of(at, nouns, paints) }) + fineliners()

@@ -26,9 +26,27 @@ test "white markers change nothing, wherever they are in the file" (
   }
 
   expected = with_markers(nouns, colored) catch lack {
-    expect with_markers(nouns, all) fails palette.TooFew { needed: lack.needed }
+    has_white = white_count > 0
+    expect with_markers(nouns, all) fails TooFew { needed: lack.needed, has_white }
     return
   }
 
   expect with_markers(nouns, all) == expected
+}
+
+test "too few markers are refused with the least number that would do" {
+  (count, needed) =
+    each((6, 3), (7, 4), (10, 4), (11, 5), (15, 5), (16, 6), (21, 6), (22, 7), (24, 7))
+  nouns = Noun.all[..count]
+  markers = List.filled_by(needed, at => Marker {
+    name: "pen {at}",
+    color: Rgb { red: u8(at), green: 0, blue: 0 },
+  })
+
+  drawn = Set.of(with_markers(nouns, markers).flat_map(layer => layer.inks))
+  expect nouns.all(noun => drawn.has(:paint(noun)))
+  expect with_markers(nouns, markers[..each(0, needed - 1)]) fails TooFew {
+    needed,
+    has_white: false,
+  }
 }

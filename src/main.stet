@@ -2,11 +2,13 @@ import cli
 import io
 import system
 import ./author
-import ./lexicon { Living, Noun }
+import ./lexicon { Living }
 import ./loading { Layer }
 import ./marker
 import ./picture { Picture }
 import ./sentence
+
+const program: Literal = "wait-for-the-verb"
 
 // Draws a German sentence for a pen plotter, with its verbs sprinting to the end of it.
 data Options {
@@ -36,50 +38,54 @@ claim before io.save_or_print(out, _) {
 claim never uses files except [io.read, io.is_same_file, io.save_or_print]
 
 fn main() -> u8 {
-  options = cli.read<Options>("wait-for-the-verb") catch e { return cli.report(e) }
-  subject = read_subject(options.subject) catch e { return cli.report(e) }
-  seed = options.seed else Random.below(100_000)
-  drawing = picture.compose(options.nested, seed, subject)
-  layers = choose_layers(drawing.nouns(), options) catch e {
+  run() catch e {
     return match e {
       cli.Error(wrong) => cli.report(wrong)
-      io.Error(reason) => io.report(1, "wait-for-the-verb: {reason}")
-      marker.BadLine(bad) =>
-        io.report(2, "wait-for-the-verb: --pens, line {bad.number}: {bad.problem.message}")
-      Shortage(lack) => {
+      io.Error(reason) => report(1, "{reason}")
+      marker.BadLine(bad) => report(2, "--pens, line {bad.number}: {bad.problem.message}")
+      loading.TooFew(lack) => {
         aside: LogLine = if lack.has_white { ", not counting white ones" } else { "" }
-        io.report(2, "wait-for-the-verb: this sentence needs {lack.needed} markers{aside}")
+        report(2, "this sentence needs {lack.needed} markers{aside}")
       }
     }
   }
 
-  deliver(drawing, layers, options) catch e { return io.report(1, "wait-for-the-verb: {e}") }
+  0
+}
 
+fn report(exit_code: u8, message: LogLine) -> u8 {
+  io.report(exit_code, "{system.unquoted_line(program)}: {message}")
+}
+
+fn run() {
+  options = cli.read<Options>(program)
+  subject = read_subject(options.subject)
+  seed = options.seed else Random.below(100_000)
+  drawing = picture.compose(options.nested, seed, subject)
+  layers = if options.pens is some(pens) {
+    contents = io.read(pens.path())
+    refuse_to_save_over(pens.path(), options.out?.path())
+    loading.with_markers(drawing.nouns(), marker.read_all(contents))
+  } else {
+    loading.usual(drawing.nouns())
+  }
+
+  deliver(drawing, layers, options)
   io.print_error(
     "{sentence.german(drawing.words)}\n{sentence.english(drawing.words)}\n(seed {seed})"
   )
-  0
 }
 
 fn read_subject(name: cli.AnyText?) -> Living? {
   given = try name
   if lexicon.find_living(given.text()) is some(noun) { return noun }
   names = system.unquoted_line(lexicon.living().map(noun => noun.plain).join(", "))
-  fail cli.invalid("wait-for-the-verb", "--subject has to be one of {names}")
+  fail cli.invalid(program, "--subject has to be one of {names}")
 }
 
-type Shortage { needed: Int, has_white: Bool }
-
-fn choose_layers(nouns: [Noun], options: Options) -> List<Layer> {
-  pens = options.pens else return loading.usual(nouns)
-  contents = io.read(pens.path())
-  if options.out is some(out) and io.is_same_file(pens.path(), out.path()) {
-    fail cli.invalid("wait-for-the-verb", "--out and --pens name the same file")
-  }
-
-  markers = marker.read_all(contents)
-  loading.with_markers(nouns, markers) catch lack {
-    fail Shortage { needed: lack.needed, has_white: markers.any(one => one.color.is_white()) }
+fn refuse_to_save_over(pens: Path, out: Path?) {
+  if out is some(output) and io.is_same_file(pens, output) {
+    fail cli.invalid(program, "--out and --pens name the same file")
   }
 }
 

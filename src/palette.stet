@@ -32,9 +32,7 @@ pub spec fn Paint.is_from(self, box_size: Int) -> Bool {
 // So many markers make this many paints, alone and in pairs.
 pub spec fn capacity(markers: Int) -> Int { markers + markers * (markers - 1) / 2 }
 
-pub data TooFew { needed: Int }
-
-fn markers_needed(nouns: Size) -> Int {
+pub fn markers_needed(nouns: Size) -> Int {
   claim result >= 0 and capacity(result) >= nouns
   claim every fewer in 0..result { capacity(fewer) < nouns }
 
@@ -45,20 +43,13 @@ fn markers_needed(nouns: Size) -> Int {
 
 // Takes the nouns in the sentence's order, and returns the paint of each.
 pub fn share_out(nouns: [Noun], markers: [Marker]) -> List<Paint> {
-  claim fails == (capacity(markers.size) < nouns.size)
-  claim if succeeds {
-    result.size == nouns.size and every paint in result { paint.is_from(markers.size) }
-  }
+  proved require capacity(markers.size) >= nouns.size
+  claim result.size == nouns.size and every paint in result { paint.is_from(markers.size) }
 
   // No two nouns get the same marker alone, or the same mix.
-  claim if succeeds {
-    every one in 0..result.size {
-      every other in 0..one { result[one] != result[other] }
-    }
+  claim every one in 0..result.size {
+    every other in 0..one { result[one] != result[other] }
   }
-
-  needed = markers_needed(nouns.size)
-  if markers.size < needed { fail TooFew { needed } }
 
   colors = nouns.map(noun => marker.rgb(ink.color_of(noun).hex) else panic("a usual color is hex"))
   var paints = List<Paint?>.filled(nouns.size, none)
