@@ -1,5 +1,5 @@
 import random
-import ./marker { Rgb }
+import ./rgb { Rgb }
 
 type NounCount = Int where 0 <= it <= 24
 type MarkerCount = Int where 0 <= it <= 9

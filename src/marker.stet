@@ -1,22 +1,6 @@
 // The markers that somebody owns, and the file that lists them.
 import ./ink { Pen }
-
-pub data Rgb { red: u8, green: u8, blue: u8 }
-
-// Reads # and six hex digits, in either case.
-pub fn rgb(hex: Str) -> Rgb? {
-  digits = try hex.strip_prefix("#")
-  if digits.size != 6 { return none }
-  number = try digits.parse_digits(16)
-  Rgb { red: u8(number / 65536), green: u8(number / 256 % 256), blue: u8(number % 256) }
-}
-
-pub fn Rgb.hex(self) -> Text { "#{@red.hex(2)}{@green.hex(2)}{@blue.hex(2)}" }
-
-pub fn Rgb.lightness(self) -> Int { 3 * Int(@red) + 6 * Int(@green) + @blue }
-
-// It wouldn't show on the paper.
-pub fn Rgb.is_white(self) -> Bool { @red >= 240 and @green >= 240 and @blue >= 240 }
+import ./rgb { Rgb }
 
 pub data Marker { name: Text, color: Rgb }
 
@@ -24,7 +8,7 @@ pub fn Marker.pen(self) -> Pen {
   // A marker can only draw as a pen, so no noun is painted with a white one, alone or in a mix.
   proved require not @color.is_white()
 
-  ink.marker(@name, @color.hex())
+  ink.marker(@name, @color)
 }
 
 pub table Problem | message: LogLine {
@@ -39,15 +23,15 @@ const byte_order_mark = "\u{feff}"
 
 // Takes bytes, so that a line which isn't UTF-8 is reported by its number like any other.
 pub fn read_all(file: [u8]) -> List<Marker> {
-  var markers = List<Marker>(), names = Set<Text>(), colors = Set<Text>(), number = 0
+  var markers = List<Marker>(), names = Set<Text>(), colors = Set<Rgb>(), number = 0
   for line in (file.strip_prefix(byte_order_mark) else file).split('\n') {
     number += 1
     if line.trim().is_empty() { continue }
     marker = read_one(line.trim()) else fail BadLine { number, problem: :malformed }
     if names.has(marker.name) { fail BadLine { number, problem: :repeated_name } }
-    if colors.has(marker.color.hex()) { fail BadLine { number, problem: :repeated_color } }
+    if colors.has(marker.color) { fail BadLine { number, problem: :repeated_color } }
     names.add(marker.name)
-    colors.add(marker.color.hex())
+    colors.add(marker.color)
     markers.push(marker)
   }
 
@@ -59,7 +43,7 @@ fn read_one(trimmed_line: [u8]) -> Marker? {
   (hex, some(rest)) = text.cut(' ') else return none
   name = rest.trim_chars(" ")
   if not name.chars.all(is_printable) { return none }
-  Marker { name, color: try rgb(hex) }
+  Marker { name, color: try rgb.read_hex(hex) }
 }
 
 // An SVG can't hold the last two, so its label would differ from the one that's listed.

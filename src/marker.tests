@@ -11,15 +11,6 @@ test "a name is any printable text" {
   expect read_all("#00b0f0 {name}\n") == [Marker { ..cyan, name }]
 }
 
-test "a color reads back as it was written" (color: Rgb) {
-  expect rgb(color.hex()) == color and rgb(color.hex().upper_ascii()) == color
-}
-
-test "a color is white when each of red, green and blue is f0 or more" {
-  levels = [each("ef", "f0", "ff"), each("ef", "f0", "ff"), each("ef", "f0", "ff")]
-  expect rgb("#{levels.join("")}")?.is_white() == not levels.has("ef")
-}
-
 test "a malformed line is reported by its number, counting blank lines" {
   line = each(
     "ffe000 yellow",

@@ -495,7 +495,7 @@ test "the SVG has every stroke of the page and no other, each in its own ink's l
   expect layers.size == page.drawing.victims.size + 2
   expect layers.sum(layer => layer.lines.size) == page.marks.size
   for pen in Set.of(page.marks.map(mark => mark.ink)) {
-    [layer] = layers.filter(layer => layer.tag.contains(" stroke=\"{pen.pen().hex}\""))
+    [layer] = layers.filter(layer => layer.tag.contains(" stroke=\"{pen.pen().color.hex()}\""))
       else panic("an ink has one layer")
 
     drawn = lines_in(page.marks, pen)

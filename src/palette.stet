@@ -1,7 +1,8 @@
 // Gives each noun one of somebody's markers, or a mix of two.
 import ./ink
 import ./lexicon { Noun }
-import ./marker { Marker, Rgb }
+import ./marker { Marker }
+import ./rgb { Rgb }
 
 // Markers go by their positions in the list, and a mix has its earlier one first.
 pub type Paint = alone(Size) | mix(Size, Size)
@@ -51,7 +52,7 @@ pub fn share_out(nouns: [Noun], markers: [Marker]) -> List<Paint> {
     every other in 0..one { result[one] != result[other] }
   }
 
-  colors = nouns.map(noun => marker.rgb(ink.color_of(noun).hex) else panic("a usual color is hex"))
+  colors = nouns.map(noun => ink.color_of(noun).rgb)
   var paints = List<Paint?>.filled(nouns.size, none)
   give_out(edit paints, colors, markers, List.filled_by(markers.size, at => Paint.alone(at)))
   if markers.size < nouns.size { give_out(edit paints, colors, markers, mixes(markers.size)) }

@@ -5,7 +5,7 @@ fn markers_of(colors: [Rgb]) -> List<Marker> {
 }
 
 fn box(hexes: Str) -> List<Marker> {
-  markers_of(hexes.words().map(hex => marker.rgb(hex) else panic("it's hex")))
+  markers_of(hexes.words().map(hex => rgb.read_hex(hex) else panic("it's hex")))
 }
 
 fn channels(hex: Str) -> List<F64> {
@@ -17,7 +17,7 @@ fn channels(hex: Str) -> List<F64> {
 fn model(nouns: [Noun], markers: [Marker]) -> List<Paint?> {
   var ranking = List<(Bool, F64, Int, Int, Int)>()
   for at, noun in nouns {
-    usual = channels(ink.color_of(noun).hex)
+    usual = channels(ink.color_of(noun).rgb.hex())
     for earlier in 0..markers.size {
       for later in earlier..markers.size {
         (one, other) =

@@ -60,7 +60,7 @@ fn Plot.group(self, number: Int, layer: Layer) -> Html {
   pen = layer.pen
   label = markup.attribute_text(layer.label(number))
   """
-    <g id="layer{number}" inkscape:groupmode="layer" inkscape:label="{label}" fill="none" stroke="{pen.hex}" stroke-width="{pen.width}" stroke-opacity="{pen.opacity}" stroke-linecap="round" stroke-linejoin="round" style="mix-blend-mode:multiply">
+    <g id="layer{number}" inkscape:groupmode="layer" inkscape:label="{label}" fill="none" stroke="{pen.color.hex()}" stroke-width="{pen.width}" stroke-opacity="{pen.opacity}" stroke-linecap="round" stroke-linejoin="round" style="mix-blend-mode:multiply">
     {paths}</g>
 
     """
