@@ -3,6 +3,7 @@ import random
 import ./alphabet { Style }
 import ./art/bits
 import ./art/verbs
+import ./clearance
 import ./dice
 import ./geometry { Bounds, Line, Point, Pose, point }
 import ./ink { Mark }
@@ -91,7 +92,7 @@ pub fn Figure.posed(self, pose: Pose) -> Figure {
 
 // A route that has no point in this box passes the lettering with a pen's width to spare.
 pub fn Figure.lettering_box(self) -> Bounds {
-  geometry.bounds(@lettering.flat_map(line => line)).grown(1.6)
+  geometry.bounds(@lettering.flat_map(line => line)).grown(clearance.route_to_nightshirt_letter)
 }
 
 pub fn Figure.parts(self) -> Sketch { @body + @bits.flat_map(bit => bit.parts) }

@@ -2,12 +2,12 @@
 import math { tau }
 import random
 import ./alphabet { Style }
+import ./clearance
 import ./dash { Dash }
 import ./dice
 import ./geometry { Line, Point, Pose, point }
 import ./lexicon { Noun }
 import ./pratfall { Pratfall }
-import ./sketch
 import ./sky { Sky }
 
 table cry_of(noun: Noun) -> Str {
@@ -111,7 +111,7 @@ fn find_room(
       geometry.heading(rng.float() * tau) * reach * geometry.mix(0.35, 1, F64(attempt) / F64(tries))
     lines = Pose { at: source + away, angle: dice.within(edit rng, 0.3) }.lines(drawing)
     box = geometry.bounds(lines.flat_map(line => line))
-    if sky.row_with_room(box.grown(sketch.fineliner_clearance)) is not none
+    if sky.row_with_room(box.grown(clearance.fineliner_to_letter)) is not none
         and sky.traffic_in(box.grown(2.5)) == 0 {
       sky.taken.push(box)
       return [Noise { lines }]

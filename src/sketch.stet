@@ -1,6 +1,7 @@
 // Pictures made of parts, each of which lies in front of those before it. A sketch is written with
 // a finish at the start of each line, followed by strokes in the shorthand of ./notation.
 import random
+import ./clearance
 import ./dice
 import ./geometry { Bounds, Line, Point, Pose, point }
 import ./ink { Ink, Mark }
@@ -81,14 +82,9 @@ pub fn draw(edit marks: List<Mark>, parts: Sketch, paint: Ink, edit rng: random.
   marks += near
 }
 
-// How far a marker's stroke and a fineliner's have to be from a letter's, so that their inks don't
-// touch even on a drawing that's been shrunk to fit its paper.
-const marker_clearance = 1.25
-pub const fineliner_clearance = 0.6
-
 // Writes in front of the marks that are already there, and cuts them back from every letter.
 pub fn write(edit marks: List<Mark>, writing: [Line], pen: Ink) {
-  area = geometry.bounds(writing.flat_map(line => line)).grown(marker_clearance)
+  area = geometry.bounds(writing.flat_map(line => line)).grown(clearance.marker_to_letter)
 
   // A long smear that only goes around the writing would be slow to try against every letter.
   var near = List<Mark>()
@@ -99,8 +95,11 @@ pub fn write(edit marks: List<Mark>, writing: [Line], pen: Ink) {
 
   for line in writing {
     box = geometry.bounds(line)
-    for mark in take_near(edit near, box.grown(marker_clearance)) {
-      room = box.grown(if mark.ink is :paint(_) { marker_clearance } else { fineliner_clearance })
+    for mark in take_near(edit near, box.grown(clearance.marker_to_letter)) {
+      is_marker = mark.ink is :paint(_)
+      room = box.grown(
+        if is_marker { clearance.marker_to_letter } else { clearance.fineliner_to_letter }
+      )
       near += mark.ink.marks(shape.clip(mark.line, room.outline(), :outside))
     }
   }
@@ -124,6 +123,9 @@ fn take_near(edit marks: List<Mark>, box: Bounds) -> List<Mark> {
   near
 }
 
+// How far each end of a wash's stroke may stray, sideways and up or down.
+pub const wash_wobble = 0.3
+
 // One coat of loose, overlapping marker strokes. Every second coat is a shadow, which leaves out
 // the upper left.
 fn wash(area: Line, coat: Int, edit rng: random.Rng) -> List<Line> {
@@ -139,7 +141,10 @@ fn wash(area: Line, coat: Int, edit rng: random.Rng) -> List<Line> {
 
     // The marker's round tip reaches past the end of its stroke.
     inset = (to - from).unit() * min(0.6, from.distance(to) / 3)
-    strokes.push([from + inset + dice.nudge(edit rng, 0.3), to - inset + dice.nudge(edit rng, 0.3)])
+    strokes.push([
+      from + inset + dice.nudge(edit rng, wash_wobble),
+      to - inset + dice.nudge(edit rng, wash_wobble),
+    ])
   }
 
   strokes

@@ -1,14 +1,14 @@
 // Keeps each color off the routes of verbs that haven't hit its owner. Routes cross and run
 // together, so the paint that one verb leaves could otherwise be taken for another's.
+import ./clearance { marker_to_route }
 import ./dash { Dash }
 import ./geometry { Line, Point }
 import ./ink { Mark }
 import ./lexicon { Noun }
 
-// Routes and strokes are compared at points that are at most `step` apart. With `clearance` between
-// those points, their inks don't touch even on a drawing that's been shrunk to fit its paper.
-const step = 1.0
-const clearance = 1.4
+// Routes and strokes are compared at points that are at most this far apart.
+pub const step = 1.0
+
 const cell_size = 3.0
 
 // A point of a route, and the position of its leg in `victims`.
@@ -34,8 +34,8 @@ pub fn Stencil.new(dashes: [Dash]) -> Stencil {
 
 fn Stencil.add_leg(edit self, line: Line, take victims: List<Noun>) {
   for at in geometry.subdivided(line, step) {
-    for x in cell(at.x - clearance)..=cell(at.x + clearance) {
-      for y in cell(at.y - clearance)..=cell(at.y + clearance) {
+    for x in cell(at.x - marker_to_route)..=cell(at.x + marker_to_route) {
+      for y in cell(at.y - marker_to_route)..=cell(at.y + marker_to_route) {
         @spots.get_or_insert((x, y), []).push(Spot { at, leg: @victims.size })
       }
     }
@@ -50,7 +50,7 @@ fn cell(length: F64) -> Int {
 
 fn Stencil.allows(self, noun: Noun, at: Point) -> Bool {
   nearby = @spots.get((cell(at.x), cell(at.y))) else return true
-  nearby.all(spot => spot.at.distance(at) > clearance or @victims[spot.leg].has(noun))
+  nearby.all(spot => spot.at.distance(at) > marker_to_route or @victims[spot.leg].has(noun))
 }
 
 // What's left of these marker strokes, when each is lifted wherever its color isn't allowed.

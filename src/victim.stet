@@ -2,6 +2,7 @@
 import random
 import ./art/living
 import ./art/things
+import ./clearance
 import ./dice
 import ./geometry { Bounds, Line, Point, Pose, point }
 import ./ink { Ink, Mark }
@@ -72,20 +73,19 @@ fn Victim.any_wet_spot(self, edit rng: random.Rng) -> Point {
   }
 }
 
-// How far a route has to be from a part's outline, in millimeters, so that their inks don't touch
-// once the page is bent. A wash reaches past its outline. Either leaves less than 1 mm of paper
-// bare.
-const wash_clearance = 1.2
-const outline_clearance = 0.8
-
 // Whether a route that starts outside it would touch it, or all but, on a page of this scale.
 pub fn Victim.is_grazed_by(self, route: Line, scale: F64) -> Bool {
-  area = sketch.bounds(@parts).grown(wash_clearance / scale)
+  area = sketch.bounds(@parts).grown(clearance.route_to_painted_part_mm / scale)
   near =
     shape.clip(route, area.outline(), :inside).flat_map(piece => geometry.subdivided(piece, 0.2))
   @parts.any(part => {
-    clearance = if part.finish.coats > 0 { wash_clearance } else { outline_clearance }
-    near.any(at => geometry.is_within(at, clearance / scale, part.line))
+    reach_mm = if part.finish.coats > 0 {
+      clearance.route_to_painted_part_mm
+    } else {
+      clearance.route_to_unpainted_part_mm
+    }
+
+    near.any(at => geometry.is_within(at, reach_mm / scale, part.line))
   })
 }
 
