@@ -44,6 +44,9 @@ fn improvise(nesting: Nesting, seed: Int) -> List<Clause> {
 
   var rng = random.new(seed)
   nouns = shuffled(edit rng, Noun.all)
+
+  // Only an animal's eating is "gefressen", and this subject is a person. `Verb.done_by` brings
+  // that verb in when --subject chooses an animal.
   verbs = shuffled(edit rng, Verb.all.filter(verb => verb != :devoured))
   adjectives = shuffled(edit rng, Adjective.all)
   var author = Author { rng, nouns, verbs, adjectives }

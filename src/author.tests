@@ -78,7 +78,8 @@ test "a sentence of up to eight nouns has no two of one hue" (seed: Int) {
   expect Set.of(nouns.map(noun => ink.color_of(noun).hue)).size == nouns.size
 }
 
-// The ticket's rule, carried out on the words of the English line.
+// A model of --subject that works on the words of the English line. The chosen noun becomes the
+// subject, and the old subject goes wherever that noun was.
 fn english_with_subject(line: Str, chosen: Str) -> Text {
   var words = line.replace(",", " ,").words().map(word => "{word}")
   subject = words.find_where(word => Noun.all.any(noun => noun.english == word))

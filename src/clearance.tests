@@ -7,7 +7,7 @@ import ./street { least_scale }
 
 const marker = ink.marker("any", rgb.of(0)).width
 const black = Ink.black.pen().width
-const gray = Ink.pencil.pen().width
+const gray = Ink.gray.pen().width
 
 // How much the hills may stretch or squeeze a gap.
 const hills = 1.125

@@ -3,7 +3,9 @@ import ./geometry { Line }
 import ./lexicon { Noun }
 import ./rgb { Rgb }
 
-pub type Ink = paint(Noun) | pencil | black
+// What a stroke is drawn in: a noun's paint, or a fineliner's gray or black. Which `Pen` draws each
+// is settled later, in ./loading.
+pub type Ink = paint(Noun) | gray | black
 
 // One stroke of one pen.
 pub data Mark { ink: Ink, line: Line }
@@ -56,13 +58,7 @@ pub fn marker(name: Str, color: Rgb) -> Pen {
 pub fn Ink.pen(self) -> Pen {
   match self {
     :paint(noun) => marker(color_of(noun).name, color_of(noun).rgb)
-    :pencil => Pen {
-      name: "gray",
-      kind: :fineliner,
-      color: rgb.of(0x4a4650),
-      width: 0.3,
-      opacity: 1,
-    }
+    :gray => Pen { name: "gray", kind: :fineliner, color: rgb.of(0x4a4650), width: 0.3, opacity: 1 }
     :black => Pen {
       name: "black",
       kind: :fineliner,
@@ -74,7 +70,7 @@ pub fn Ink.pen(self) -> Pen {
 }
 
 test "no two inks are the same" {
-  inks = Noun.all.map(noun => Ink.paint(noun)) + [Ink.pencil, Ink.black]
+  inks = Noun.all.map(noun => Ink.paint(noun)) + [Ink.gray, Ink.black]
   expect Set.of(inks.map(ink => ink.pen().color)).size == Noun.all.size + 2
   expect Set.of(inks.map(ink => ink.pen().name)).size == Noun.all.size + 2
 }

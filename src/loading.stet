@@ -14,7 +14,7 @@ pub fn Layer.label(self, number: Int) -> Text { "{number} {@pen.name} {@pen.kind
 fn in_usual_pen(only: Ink) -> Layer { Layer { pen: only.pen(), inks: [only] } }
 
 // The lines come last, so that no wet marker drags them.
-fn fineliners() -> List<Layer> { [in_usual_pen(:pencil), in_usual_pen(:black)] }
+fn fineliners() -> List<Layer> { [in_usual_pen(:gray), in_usual_pen(:black)] }
 
 // Each noun has a marker of its usual color.
 pub fn usual(nouns: [Noun]) -> List<Layer> {
@@ -36,7 +36,7 @@ pub fn with_markers(nouns: [Noun], owned: [Marker]) -> List<Layer> {
     shares = palette.share_out(nouns, usable)
     loaded = loading_order(shares, usable)
     result.size == loaded.size + 2
-      and result[loaded.size].inks == [Ink.pencil]
+      and result[loaded.size].inks == [Ink.gray]
       and result[loaded.size + 1].inks == [Ink.black]
       and every number, position in loaded {
         identical(result[number].pen, usable[position].pen())

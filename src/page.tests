@@ -19,10 +19,10 @@ import ./shape
 import ./street
 import ./survey { Survey }
 
-type Page { drawing: Picture, marks: List<Mark>, in_black: List<Writing>, in_pencil: List<Writing> }
+type Page { drawing: Picture, marks: List<Mark>, in_black: List<Writing>, in_gray: List<Writing> }
 
-fn lines_in(marks: [Mark], pen: Ink) -> List<Line> {
-  marks.filter(mark => mark.ink == pen).map(mark => mark.line)
+fn lines_in(marks: [Mark], ink: Ink) -> List<Line> {
+  marks.filter(mark => mark.ink == ink).map(mark => mark.line)
 }
 
 fn Page.new(nesting: author.Nesting, seed: Int, subject: Living? = none) -> Page {
@@ -32,7 +32,7 @@ fn Page.new(nesting: author.Nesting, seed: Int, subject: Living? = none) -> Page
     drawing,
     marks,
     in_black: proofreader.read(lines_in(marks, :black)),
-    in_pencil: proofreader.read(lines_in(marks, :pencil)),
+    in_gray: proofreader.read(lines_in(marks, :gray)),
   }
 }
 
@@ -48,7 +48,7 @@ fn Page.along_street(self, words: [Writing], top: F64, bottom: F64) -> List<Writ
 fn Page.german(self) -> List<Writing> { @along_street(@in_black, 0, street.road_depth) }
 
 fn Page.english(self) -> List<Writing> {
-  @along_street(@in_pencil, street.road_depth, 2 * street.road_depth)
+  @along_street(@in_gray, street.road_depth, 2 * street.road_depth)
 }
 
 fn text_of(words: [Writing]) -> Text { words.map(word => word.text).join(" ") }
@@ -85,7 +85,7 @@ fn Page.check_heap_shirts(self) {
 fn Page.check_suspense(self) {
   for seen in @drawing.glimpses { expect text_of(@worn_by(seen.figure)) == "?" }
 
-  writing = (@in_black + @in_pencil).map(word => "{word.text.trim_chars(marks_after_a_word)}")
+  writing = (@in_black + @in_gray).map(word => "{word.text.trim_chars(punctuation)}")
   for word in @drawing.words {
     if word.role is not :verb(_) { continue }
     expect writing.count(text => text == word.german) == 2
@@ -93,20 +93,19 @@ fn Page.check_suspense(self) {
   }
 }
 
-const marks_after_a_word = ascii_set(",.!?")
+const punctuation = ascii_set(",.!?")
 
 // Tells one stroke from another.
 fn start_of(line: Line) -> (u64, u64) { (line[0].x.bits(), line[0].y.bits()) }
 
 // No other ink touches any letter on the page: no route, smear, drip, curb, star or figure.
 fn Page.check_words_are_clear(self) {
-  letters = (@in_black + @in_pencil).flat_map(word => word.lines)
+  letters = (@in_black + @in_gray).flat_map(word => word.lines)
   starts = Set.of(letters.map(start_of))
   others = @marks.filter(mark => not starts.has(start_of(mark.line)))
 
   // One clearance serves both fineliners, so everything gray is measured as black, the wider one.
-  widened =
-    others.map(mark => if mark.ink == :pencil { Mark { ..mark, ink: :black } } else { mark })
+  widened = others.map(mark => if mark.ink == :gray { Mark { ..mark, ink: :black } } else { mark })
   expect survey.find_touch(widened, letters, :black, @scale()) == none
 }
 
@@ -147,7 +146,7 @@ fn Page.clearings(self) -> List<Cover> {
   @in_black.map(word => Cover { edge: word.box.grown(1.3).outline(), box: word.box.grown(1.3) })
 }
 
-fn Page.survey(self, pen: Ink, reach: F64) -> Survey { Survey(lines_in(@marks, pen), reach) }
+fn Page.survey(self, ink: Ink, reach: F64) -> Survey { Survey(lines_in(@marks, ink), reach) }
 
 // Every bed, noun, verb and bit is outlined wherever it isn't hidden, and so is the period. Each
 // noun and bit is washed in its owner's color.
@@ -219,7 +218,7 @@ fn Page.check_likenesses(self) {
 }
 
 fn Page.signature(self) -> Text {
-  text_of(@in_pencil.filter(word => word.box.top > @drawing.town.height - 20))
+  text_of(@in_gray.filter(word => word.box.top > @drawing.town.height - 20))
 }
 
 // The title and the noises are there, and a curb runs above and below every word.
@@ -250,7 +249,7 @@ fn Page.routes_before(self, noun: Noun) -> List<Line> {
 // into the next victim too.
 fn Page.check_dashes(self) {
   covers = @clearings() + @cast().flat_map(actor => covers_of(actor.parts))
-  for run in @drawing.dashes { expect @marks.has(Mark { ink: :pencil, line: run.route }) }
+  for run in @drawing.dashes { expect @marks.has(Mark { ink: :gray, line: run.route }) }
 
   for owner in @drawing.victims {
     paint = @survey(:paint(owner.noun), 0.05)
@@ -350,7 +349,7 @@ fn Page.check_routes_are_dry(self) {
       mark.ink == :paint(owner.noun) and not figures.any(area => mark.line.all(at => area.has(at)))
     })
 
-    expect survey.find_touch(loose, @routes_before(owner.noun), :pencil, @scale()) == none
+    expect survey.find_touch(loose, @routes_before(owner.noun), :gray, @scale()) == none
   }
 }
 
@@ -361,7 +360,7 @@ fn Page.check_lanes_are_clear(self) {
     body = sketch.bounds(one.parts).grown(0.4)
     wash = lines_in(@marks, :paint(one.noun)).filter(line => line.all(at => body.has(at)))
     outline = one.parts.map(part => part.line)
-    near = Ink.pencil.marks(ways.flat_map(way => shape.clip(way, body.grown(2).outline(), :inside)))
+    near = Ink.gray.marks(ways.flat_map(way => shape.clip(way, body.grown(2).outline(), :inside)))
     expect survey.find_touch(near, outline, :black, @scale(), step: 0.1) == none
     expect survey.find_touch(near, wash, :paint(one.noun), @scale(), step: 0.1) == none
   }
@@ -494,11 +493,11 @@ test "the SVG has every stroke of the page and no other, each in its own ink's l
   layers = layers_of(page.drawing.svg(loading.usual(page.drawing.nouns())))
   expect layers.size == page.drawing.victims.size + 2
   expect layers.sum(layer => layer.lines.size) == page.marks.size
-  for pen in Set.of(page.marks.map(mark => mark.ink)) {
-    [layer] = layers.filter(layer => layer.tag.contains(" stroke=\"{pen.pen().color.hex()}\""))
+  for ink in Set.of(page.marks.map(mark => mark.ink)) {
+    [layer] = layers.filter(layer => layer.tag.contains(" stroke=\"{ink.pen().color.hex()}\""))
       else panic("an ink has one layer")
 
-    drawn = lines_in(page.marks, pen)
+    drawn = lines_in(page.marks, ink)
     expect layer.lines.size == drawn.size
     for index, line in layer.lines {
       (saved, flat) = (line.map(at => at / page.scale()), drawn[index])

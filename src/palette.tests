@@ -12,8 +12,8 @@ fn channels(hex: Str) -> List<F64> {
   [1, 3, 5].map(at => F64(hex[at..at + 2].parse_digits(16) else panic("it's hex")))
 }
 
-// A slow model, from the ticket's words. It ranks every pairing once, with the singles ahead of the
-// mixes, and takes each whose noun and paint are both still free.
+// A slow model of the rule in NOTES.md for sharing out markers. It ranks every pairing once, with
+// the singles ahead of the mixes, and takes each whose noun and paint are both still free.
 fn model(nouns: [Noun], markers: [Marker]) -> List<Paint?> {
   var ranking = List<(Bool, F64, Int, Int, Int)>()
   for at, noun in nouns {

@@ -152,7 +152,7 @@ fn Picture.marks(self, edit rng: random.Rng) -> List<Mark> {
   @pile.draw(edit marks, edit rng)
   for noise in @noises { sketch.write(edit marks, noise.lines, :black) }
   scenery.write(edit marks, @town, @signature(), edit rng)
-  marks + Ink.pencil.marks(@dashes.map(each_dash => each_dash.route))
+  marks + Ink.gray.marks(@dashes.map(each_dash => each_dash.route))
 }
 
 // All that's needed to make the drawing again.

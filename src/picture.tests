@@ -9,8 +9,8 @@ fn writing(town: Street) -> List<Bounds> {
   town.places.map(place => {
     ground = town.ground_at(place)
     half = max(
-      street.german_style.width(place.word.marked_german()),
-      street.english_style.width(place.word.marked_english()),
+      street.german_style.width(place.word.punctuated_german()),
+      street.english_style.width(place.word.punctuated_english()),
     ) / 2
     Bounds {
       left: ground.x - half,
@@ -129,7 +129,7 @@ test "on the paper, no verb's ink touches a noun's on its way back along a lane"
     line: geometry.subdivided(mark.line, 0.3).map(at => bent(at, phase) * scale),
   })
 
-  expect survey.find_touch(drawn_nouns, drawn_ways, :pencil, scale: 1) == none
+  expect survey.find_touch(drawn_nouns, drawn_ways, :gray, scale: 1) == none
 }
 
 // A route's points are less than 2.5 apart, so a line that has none of them this close to a box
@@ -191,14 +191,14 @@ test "at every depth the drawing fits its paper, with a layer for each noun and 
   drawing = compose(nesting, nesting)
   sheet = drawing.plot()
   owners = drawing.victims.map(figure => Ink.paint(figure.noun))
-  expect Set.of(sheet.strokes.keys()) == Set.of(owners + [Ink.pencil, Ink.black])
+  expect Set.of(sheet.strokes.keys()) == Set.of(owners + [Ink.gray, Ink.black])
   expect sheet.paper == drawing.town.paper()
 
   // The hills move a point up or down, and hardly at all sideways.
   scale = survey.scale_of(drawing.town)
   for run in drawing.dashes {
     (start, end) = (run.route[0] * scale, run.route[run.route.size - 1] * scale)
-    expect sheet.strokes[:pencil].any(line => {
+    expect sheet.strokes[:gray].any(line => {
       line[0].distance(start) < 4 * scale and line[line.size - 1].distance(end) < 4 * scale
     })
   }

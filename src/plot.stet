@@ -25,11 +25,11 @@ pub type Plot { pub readonly paper: Paper, pub readonly strokes: Map<Ink, List<L
 
 pub fn Plot.new(paper: Paper) -> Plot { Plot { paper, strokes: Map() } }
 
-pub fn Plot.draw(edit self, pen: Ink, line: Line) {
+pub fn Plot.draw(edit self, ink: Ink, line: Line) {
   require line.size >= 2
   require line.all(at => @paper.is_in_reach(at))
 
-  @strokes.get_or_insert(pen, []).push(geometry.simplified(line, precision))
+  @strokes.get_or_insert(ink, []).push(geometry.simplified(line, precision))
 }
 
 pub fn Plot.svg(self, title: Str, description: Str, layers: [Layer]) -> Text {

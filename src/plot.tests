@@ -5,7 +5,7 @@ test "each ink gets one layer, with the paints first" {
   plot.draw(:black, [point(10, 10), point(15, 15), point(20, 20)])
   plot.draw(:paint(:goose), [point(30, 30), point(40.126, 30)])
   plot.draw(:black, [point(50, 50), point(60, 50)])
-  plot.draw(:pencil, [point(70, 70), point(80, 70)])
+  plot.draw(:gray, [point(70, 70), point(80, 70)])
 
   lines = plot.svg("Geese & aunts", "A test", loading.usual([:goose])).lines().map(line => "{line}")
   expect lines[0].contains(`width="210mm" height="297mm" viewBox="0 0 210 297"`)

@@ -4,7 +4,7 @@ import random
 import ./alphabet { Style }
 import ./geometry { Bounds, Line, Point, point }
 
-// A word, with any marks that are attached to it.
+// A word, with any punctuation that's attached to it.
 pub data Writing { text: Text, lines: List<Line>, box: Bounds }
 
 const known = "abcdefghijklmnopqrstuvwxyzßäöüABCDEFGHIJKLMNOPQRSTUVWXYZÄÖÜ0123456789,.!?-"

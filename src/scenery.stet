@@ -14,7 +14,7 @@ pub fn write(edit marks: List<Mark>, town: Street, signature: Str, edit rng: ran
   small = Style { scale: 0.19, slant: 0.2 }
   signed_at = point(town.right() - small.width(signature) / 2, town.height - 15)
   marks += Ink.black.marks(heading.write(title, point(town.width / 2, 20), edit rng))
-  marks += Ink.pencil.marks(small.write(signature, signed_at, edit rng))
+  marks += Ink.gray.marks(small.write(signature, signed_at, edit rng))
   for row in 0..town.rows.size { letter_row(edit marks, town, row, edit rng) }
 }
 
@@ -26,12 +26,12 @@ fn letter_row(edit marks: List<Mark>, town: Street, row: Size, edit rng: random.
     ground = town.ground_at(place)
     german_at = ground + point(0, street.german_baseline)
     english_at = ground + point(0, street.english_baseline)
-    german += street.german_style.write(place.word.marked_german(), german_at, edit rng)
-    english += street.english_style.write(place.word.marked_english(), english_at, edit rng)
+    german += street.german_style.write(place.word.punctuated_german(), german_at, edit rng)
+    english += street.english_style.write(place.word.punctuated_english(), english_at, edit rng)
   }
 
   sketch.write(edit marks, german, :black)
-  sketch.write(edit marks, english, :pencil)
+  sketch.write(edit marks, english, :gray)
 }
 
 // A point in the middle of the road, and how far it is to either curb.
@@ -71,7 +71,7 @@ pub fn road(town: Street) -> List<Mark> {
   var marks = Ink.black.marks([left_curb + dead_end.sorted_by(at => at.y) + right_curb.reversed()])
   for row in 1..town.rows.size {
     way_back = geometry.subdivided(town.right_bend(row - 1) + town.left_bend(row), 1)
-    marks += Ink.pencil.marks(center_line(way_back))
+    marks += Ink.gray.marks(center_line(way_back))
   }
 
   marks

@@ -37,19 +37,24 @@ pub type Role =
   | noun(Noun)
   | verb(Verb)
 
-pub table Mark | text: Str {
-  bare         | ""
-  comma        | ","
-  period       | "."
+pub table Punctuation | text: Str {
+  bare                | ""
+  comma               | ","
+  period              | "."
 }
 
-pub data Word { german: Text, english: Text, role: Role = :filler, mark: Mark = :bare }
+pub data Word {
+  german: Text,
+  english: Text,
+  role: Role = :filler,
+  punctuation: Punctuation = :bare,
+}
 
-pub fn Word.marked_german(self) -> Text { "{@german}{@mark.text}" }
-pub fn Word.marked_english(self) -> Text { "{@english}{@mark.text}" }
+pub fn Word.punctuated_german(self) -> Text { "{@german}{@punctuation.text}" }
+pub fn Word.punctuated_english(self) -> Text { "{@english}{@punctuation.text}" }
 
-pub fn german(words: [Word]) -> Text { words.map(word => word.marked_german()).join(" ") }
-pub fn english(words: [Word]) -> Text { words.map(word => word.marked_english()).join(" ") }
+pub fn german(words: [Word]) -> Text { words.map(word => word.punctuated_german()).join(" ") }
+pub fn english(words: [Word]) -> Text { words.map(word => word.punctuated_english()).join(" ") }
 
 pub fn words(clauses: [Clause]) -> List<Word> {
   // The sentence ends with every clause's verb, from the innermost to the main one.
@@ -71,8 +76,8 @@ pub fn words(clauses: [Clause]) -> List<Word> {
 
   for depth, clause in reverse clauses {
     verb = clause.verb
-    mark: Mark = if depth == 0 { :period } else { :comma }
-    all.push(Word { german: verb.german, english: verb.english, role: :verb(verb), mark })
+    punctuation: Punctuation = if depth == 0 { :period } else { :comma }
+    all.push(Word { german: verb.german, english: verb.english, role: :verb(verb), punctuation })
   }
 
   all
@@ -83,8 +88,13 @@ fn words_before_verb(clause: Clause, has_relative: Bool) -> List<Word> {
 
   var all = opening_words(clause.opening)
   for at, phrase in clause.phrases {
-    mark: Mark = if has_relative and at + 1 == clause.phrases.size { :comma } else { :bare }
-    all.append(phrase_words(phrase, mark))
+    punctuation: Punctuation = if has_relative and at + 1 == clause.phrases.size {
+      :comma
+    } else {
+      :bare
+    }
+
+    all.append(phrase_words(phrase, punctuation))
   }
 
   all
@@ -106,7 +116,7 @@ fn opening_words(opening: Opening) -> List<Word> {
   }
 }
 
-fn phrase_words(phrase: Phrase, mark: Mark) -> List<Word> {
+fn phrase_words(phrase: Phrase, punctuation: Punctuation) -> List<Word> {
   claim every word in result { word.role is not :verb(_) }
 
   noun = phrase.noun
@@ -125,6 +135,12 @@ fn phrase_words(phrase: Phrase, mark: Mark) -> List<Word> {
     all.push(Word { german: "{adjective.stem}{ending}", english: adjective.english })
   }
 
-  all.push(Word { german: noun.german(case), english: noun.english, role: :noun(noun), mark })
+  all.push(Word {
+    german: noun.german(case),
+    english: noun.english,
+    role: :noun(noun),
+    punctuation,
+  })
+
   all
 }

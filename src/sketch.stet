@@ -83,7 +83,7 @@ pub fn draw(edit marks: List<Mark>, parts: Sketch, paint: Ink, edit rng: random.
 }
 
 // Writes in front of the marks that are already there, and cuts them back from every letter.
-pub fn write(edit marks: List<Mark>, writing: [Line], pen: Ink) {
+pub fn write(edit marks: List<Mark>, writing: [Line], ink: Ink) {
   area = geometry.bounds(writing.flat_map(line => line)).grown(clearance.marker_to_letter)
 
   // A long smear that only goes around the writing would be slow to try against every letter.
@@ -104,7 +104,7 @@ pub fn write(edit marks: List<Mark>, writing: [Line], pen: Ink) {
     }
   }
 
-  marks += near + pen.marks(writing)
+  marks += near + ink.marks(writing)
 }
 
 fn hide_behind(edit marks: List<Mark>, cover: Line) {

@@ -4,14 +4,14 @@ fn drawn(text: Str) -> List<Mark> {
   marks
 }
 
-fn strokes_over(marks: [Mark], pen: Ink, at: Point) -> Int {
+fn strokes_over(marks: [Mark], ink: Ink, at: Point) -> Int {
   marks.count(
-    mark => mark.ink == pen
+    mark => mark.ink == ink
       and List
         .filled_by(mark.line.size - 1, index => {
           geometry.distance_to_segment(at, mark.line[index], mark.line[index + 1])
         })
-        .any(distance => distance <= pen.pen().width / 2)
+        .any(distance => distance <= ink.pen().width / 2)
   )
 }
 
@@ -35,8 +35,8 @@ test "a solid part hides the lines and the paint behind it" {
 
 test "writing cuts back the paint and the lines behind it, and no more" {
   var marks = drawn("paint 0,0 20,0 20,20 0,20 z\nline 0,10 20,10")
-  write(edit marks, [[point(10, -14), point(10, -6)]], :pencil)
-  expect strokes_over(marks, :pencil, point(10, -10)) == 1
+  write(edit marks, [[point(10, -14), point(10, -6)]], :gray)
+  expect strokes_over(marks, :gray, point(10, -10)) == 1
   expect strokes_over(marks, each(Ink.black, Ink.paint(:frog)), point(10.2, -10)) == 0
   expect strokes_over(marks, :black, point(11, -10)) == 1
   expect strokes_over(marks, :paint(:frog), point(12.5, -10)) >= 1

@@ -68,8 +68,10 @@ pub fn lay_out(words: [Word], finish: Finish) -> Street {
 }
 
 fn word_width(word: Word) -> F64 {
-  writing =
-    max(german_style.width(word.marked_german()), english_style.width(word.marked_english()))
+  writing = max(
+    german_style.width(word.punctuated_german()),
+    english_style.width(word.punctuated_english()),
+  )
   word_gap + match word.role {
     :noun(_) => max(writing, noun_width)
     :bed => max(writing, bed_width)

@@ -72,10 +72,10 @@ test "two inks touch within half of each pen's width, which is more of a page th
     each((Ink.black, 1.0, 0.375), (Ink.paint(:goose), 1.0, 0.9), (Ink.paint(:goose), 0.8, 1.125))
 
   route: Line = [point(0, 0), point(1, 0)]
-  far_off = Mark { ink: :pencil, line: [point(0, 9), point(1, 9)] }
+  far_off = Mark { ink: :gray, line: [point(0, 9), point(1, 9)] }
   for gap in [reach - 0.01, reach + 0.01] {
     passing = Mark { ink, line: [point(-9, gap), point(9, gap)] }
-    expect (find_touch([far_off, passing], [route], :pencil, scale) is not none) == (gap < reach)
+    expect (find_touch([far_off, passing], [route], :gray, scale) is not none) == (gap < reach)
   }
 }
 

@@ -94,7 +94,7 @@ type Pair { german: Text, english: Text }
 // A noun's gender and its English, which are all that a pronoun needs to know of it.
 type Head { gender: Text, english: Text }
 
-// Reads the words from the left, with each mark as a word of its own.
+// Reads the words from the left, with each comma or period as a word of its own.
 type Reader { words: List<Pair>, at: Int = 0 }
 
 fn Reader.peek(self) -> Text { @words.get(@at)?.german else "" }
@@ -181,12 +181,12 @@ fn Reader.rest_of_clause(edit self, pronoun_case: Int) {
   @one_of(",=,")
 }
 
-fn words_and_marks(text: Str) -> List<Text> {
+fn words_and_punctuation(text: Str) -> List<Text> {
   text.replace(",", " ,").replace(".", " .").split(' ').map(word => "{word}")
 }
 
 pub fn mark(german: Str, english: Str) {
-  (above, below) = (words_and_marks(german), words_and_marks(english))
+  (above, below) = (words_and_punctuation(german), words_and_punctuation(english))
   if above.size != below.size { fail Mistake { word: "", why: "it isn't word for word" } }
 
   var reader = Reader {

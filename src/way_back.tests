@@ -18,7 +18,7 @@ test "a way back changes only if its ink would come within 1 mm of a noun's, and
   line = along_lane(town, 0, from, 0, victims, edit same_rng)
 
   // The hills can stretch a gap by an eighth.
-  reach = (1 + (Ink.pencil.pen().width + Ink.black.pen().width) / 2) / 1.125 / survey.scale_of(town)
+  reach = (1 + (Ink.gray.pen().width + Ink.black.pen().width) / 2) / 1.125 / survey.scale_of(town)
   outlines = Survey(victims.flat_map(figure => figure.parts.map(part => part.line)), reach)
   expect line == free or geometry.subdivided(free, 0.1).any(at => outlines.is_near(at))
   expect line.first() == free.first() and line.last() == free.last()
